@@ -1,0 +1,14 @@
+# Notes
+
+## Open questions about the spec
+- **How wide is a word?** The spec doesn't say. A word has 1 to 64 data bits, as a u64 does, and 1 to 16 check bits, since the table has an entry for each value of the check bits.
+- **What if the tag is wrong and the data is damaged too?** The spec promises nothing, and the two can look like one flip or like none. Such a read may return data, and the report counts how often.
+- **Which multiple errors count as detected?** Only those that are diagnosed as damage. One that's blamed on the tag returns no data either, but it sends the designer after the wrong bug, so the report counts it as a tag bit's cost.
+
+## Rules that must always hold
+1. A word that's undamaged, and read with its own tag, gives back the data that was written.
+2. With the right tag, any one flipped bit is repaired, whether it's a data bit or a check bit.
+3. With undamaged data, a wrong tag is always caught, and is never mistaken for a repairable flip.
+4. A tag width is refused exactly when no parity matrix could keep rules 2 and 3.
+5. The tag isn't stored: a word holds its data bits and its check bits, and nothing else.
+6. The report's numbers are exact counts of what reads really answer.
