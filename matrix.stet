@@ -1,0 +1,126 @@
+// Builds the parity matrix. It has a row for each check bit, and a column for each stored bit and
+// each tag bit. A column is the syndrome that a read sees if that bit alone is wrong.
+//
+// The tag's columns are independent and have even weight, so the difference between two tags has
+// an even syndrome that isn't zero. The stored bits' columns are distinct and have odd weight, so
+// no wrong tag looks like a flip. If there are more stored bits than odd syndromes, the rest take
+// even ones that no tag reaches.
+//
+// The stored bits' columns don't depend on the tag's width. So one more tag bit changes nothing
+// except that some syndromes which meant "uncorrectable" come to mean "wrong tag".
+
+import ./shape { CheckBits, Shape }
+
+pub data Matrix {
+  // One column for each data bit, and then one for each check bit.
+  stored_columns: List<u16>,
+  tag_columns: List<u16>,
+}
+
+pub fn Matrix.new(shape: Shape) -> Matrix {
+  basis = even_basis(shape.check_bits)
+  evens = span(basis)
+  check_columns = List.filled_by(shape.check_bits, row => u16(1) << row)
+  odd_count = min(shape.data_bits, evens.size - shape.check_bits)
+  data_columns = choose_odd_columns(evens, check_columns, odd_count)
+
+  // Tags use `evens` from its start, and the shape leaves room for these at its end.
+  leftover_columns = evens[evens.size - (shape.data_bits - odd_count)..]
+  Matrix {
+    stored_columns: data_columns + leftover_columns + check_columns,
+    tag_columns: basis[..shape.tag_bits],
+  }
+}
+
+// Returns the xor of every subset of the columns. An index's bits say which columns are in it.
+pub fn span(columns: [u16]) -> List<u16> {
+  var sums: List<u16> = [0]
+  for column in columns { sums.append(sums.map(sum => sum ^ column)) }
+  sums
+}
+
+// Returns columns that span all the even syndromes, in the order in which tag bits take them.
+//
+// Two flipped check bits look like a wrong tag if the tag's columns span their syndrome. To put
+// that off as long as possible, the words of an extended Hamming code come first, since no sum of
+// those has a weight of two. The columns that join two rows come last.
+fn even_basis(check_bits: CheckBits) -> List<u16> {
+  var hamming_words = List<u16>(), row_pairs = List<u16>()
+  for row in reverse 1..check_bits {
+    var column = u16(1) << row
+    if row.is_power_of_two() {
+      row_pairs.push(column | 1)
+    } else {
+      for parity_row in [1, 2, 4, 8] {
+        if (row & parity_row) != 0 { column |= 1 << parity_row }
+      }
+
+      hamming_words.push(column | u16(column.count_ones() % 2))
+    }
+  }
+
+  hamming_words + row_pairs
+}
+
+// Chooses odd columns for the data bits, one at a time, so that tag bits cost as little as they
+// can.
+//
+// Think of the odd syndromes as the leaves of a binary tree, where leaf i is `evens[i] ^ 1`. Two
+// flips look like a wrong tag of t bits exactly when their columns are in one subtree of height t.
+// Keeping the tree balanced leaves the fewest such pairs, for every t at once. Among the leaves
+// that keep it balanced, the best is the one that the fewest triple flips would be mistaken for.
+fn choose_odd_columns(evens: [u16], check_columns: [u16], count: Size) -> List<u16> {
+  var tree = Tree.new(evens.size), columns = List<u16>(), triples = List.filled(2 * evens.size, 0)
+  for at in 0..check_columns.size + count {
+    leaf = if at < check_columns.size {
+      evens.find(check_columns[at] ^ 1) else panic("the basis spans every even syndrome")
+    } else {
+      tree.emptiest_leaves().min_by(each => triples[evens[each] ^ 1])
+        else panic("a tree has leaves")
+    }
+
+    column = evens[leaf] ^ 1
+    for i, first in columns {
+      for second in columns[..i] { triples[first ^ second ^ column] += 1 }
+    }
+
+    tree.occupy(leaf)
+    columns.push(column)
+  }
+
+  columns.split_off(check_columns.size)
+}
+
+// Counts the occupied leaves under each node. The root is node 1, node n has the children 2n and
+// 2n + 1, and the leaves are the second half of the nodes.
+type Tree { loads: List<u8> }
+
+fn Tree.new(leaf_count: Size) -> Tree { Tree { loads: List.filled(2 * leaf_count, u8(0)) } }
+
+fn Tree.occupy(edit self, leaf: Size) {
+  var node = @loads.size / 2 + leaf
+  while node > 0 {
+    decreases node
+
+    @loads[node] += 1
+    node /= 2
+  }
+}
+
+// Returns the leaves that can be reached without ever taking the fuller of two branches.
+fn Tree.emptiest_leaves(self) -> List<Int> {
+  leaf_count = @loads.size / 2
+  var nodes: List<Int> = [1]
+  for _ in 0..leaf_count.trailing_zeros() {
+    var children = List<Int>()
+    for node in nodes {
+      (left, right) = (2 * node, 2 * node + 1)
+      if @loads[left] <= @loads[right] { children.push(left) }
+      if @loads[right] <= @loads[left] { children.push(right) }
+    }
+
+    nodes = children
+  }
+
+  nodes.map(node => node - leaf_count)
+}
