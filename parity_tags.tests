@@ -1,0 +1,134 @@
+import sim
+import tasks
+
+// Some usual widths, the smallest, some that end inside a byte, and some with even columns.
+const shapes = [
+  (64, 8, 7),
+  (64, 8, 0),
+  (32, 7, 3),
+  (1, 2, 0),
+  (1, 3, 2),
+  (13, 9, 8),
+  (57, 6, 0),
+  (64, 7, 5),
+]
+
+fn each_code() -> Code {
+  (data_bits, check_bits, tag_bits) = each(shapes)
+  Code.new(data_bits, check_bits, tag_bits)
+}
+
+test "a read tells a flipped bit from a stale handle" {
+  code = Code.new(64, 8, 7)
+  word = code.encode(0xc0ffee, 5)
+  expect code.decode(word, 5) == :clean(0xc0ffee)
+  expect code.decode(code.flip(word, 17), 5) == :repaired(0xc0ffee, 17)
+  expect code.decode(word, 6) == :wrong_tag(5)
+}
+
+test "a code isn't built for a tag that's too wide" {
+  expect widest_tag(64, 8) == 7
+  expect Code.new(64, 8, 8) fails :tag_too_wide(7)
+}
+
+test "positions count the data bits and then the check bits" {
+  code = Code.new(13, 9, 0)
+  zero = Word { data: 0, check: 0 }
+  expect code.flip(zero, 0) == Word { data: 1, check: 0 }
+  expect code.flip(zero, 12) == Word { data: 0x1000, check: 0 }
+  expect code.flip(zero, 13) == Word { data: 0, check: 1 }
+  expect code.flip(zero, 21) == Word { data: 0, check: 0x100 }
+}
+
+test "with the right tag, every single flip is repaired" (noise: u64, pick: u16) {
+  code = each_code()
+  (data, tag) = (noise & code.max_data, Int(pick) % code.tag_count())
+  word = code.encode(data, tag)
+  expect code.decode(word, tag) == :clean(data)
+  for bit in 0..code.stored_bits() {
+    expect code.decode(code.flip(word, bit), tag) == :repaired(data, bit)
+  }
+}
+
+test "with undamaged data, every wrong tag is caught" (noise: u64, pick: u16) {
+  code = each_code()
+  owner = Int(pick) % code.tag_count()
+  word = code.encode(noise & code.max_data, owner)
+  for tag in 0..code.tag_count() {
+    if tag != owner { expect code.decode(word, tag) == :wrong_tag(owner) }
+  }
+}
+
+test "a word has no room for anything but its data and its check bits" (noise: u64, pick: u16) {
+  code = each_code()
+  data = noise & code.max_data
+  word = code.encode(data, Int(pick) % code.tag_count())
+  expect word.data == data and Int(word.check) < 1 << code.shape.check_bits
+}
+
+fn panics(call: concurrent fn()) -> Bool {
+  tasks.isolated(() => call()) catch _ { return true }
+  false
+}
+
+test "a tag, a word or a position that doesn't fit is never cut down to size" {
+  code = Code.new(32, 7, 3)
+  word = code.encode(1, 0)
+  (tag, bit) = each((-1, -1), (8, 39))
+  sim.allow_panics(6)
+  expect panics(() => { _ = code.encode(1, tag) })
+  expect panics(() => { _ = code.encode(1 << 32, 0) })
+  expect panics(() => { _ = code.decode(word, tag) })
+  expect panics(() => {
+    _ = code.decode(Word { ..word, data: word.data | (1 << 32) }, 0)
+  })
+
+  expect panics(() => {
+    _ = code.decode(Word { ..word, check: word.check | (1 << 7) }, 0)
+  })
+
+  expect panics(() => { _ = code.flip(word, bit) })
+}
+
+// The plain version multiplies by the matrix a bit at a time, and searches for an explanation.
+fn plain_check(code: Code, data: u64, tag: Int) -> u16 {
+  var check: u16 = 0
+  for bit in 0..code.shape.data_bits {
+    if ((data >> bit) & 1) == 1 { check ^= code.stored_columns[bit] }
+  }
+
+  for bit, column in code.tag_columns {
+    if ((tag >> bit) & 1) == 1 { check ^= column }
+  }
+
+  check
+}
+
+fn plain_decode(code: Code, word: Word, tag: Int) -> Reading {
+  expected = plain_check(code, word.data, tag)
+  if expected == word.check { return :clean(word.data) }
+  for bit in 0..code.shape.data_bits {
+    data = word.data ^ (u64(1) << bit)
+    if plain_check(code, data, tag) == word.check { return :repaired(data, bit) }
+  }
+
+  for row in 0..code.shape.check_bits {
+    if (expected ^ (u16(1) << row)) == word.check {
+      return :repaired(word.data, code.shape.data_bits + row)
+    }
+  }
+
+  for owner in 0..1 << code.shape.tag_bits {
+    if plain_check(code, word.data, owner) == word.check { return :wrong_tag(owner) }
+  }
+
+  :uncorrectable
+}
+
+test "the tables agree with the plain version on any word" (noise: u64, check: u16, pick: u16) {
+  code = each_code()
+  word = Word { data: noise & code.max_data, check: u16(Int(check) % (1 << code.shape.check_bits)) }
+  tag = Int(pick) % code.tag_count()
+  expect code.encode(word.data, tag).check == plain_check(code, word.data, tag)
+  expect code.decode(word, tag) == plain_decode(code, word, tag)
+}
