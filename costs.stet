@@ -1,11 +1,12 @@
-// Counts what reads answer when several things go wrong at once.
+// Counts what reads answer when several things go wrong at once, and what each tag bit costs.
 //
 // The counts are exact, and aren't sampled. They hold for any data and any owner's tag, because a
 // syndrome depends only on the faults. They are i128s, since 80 bits can flip in 2^80 ways.
 
 pub module
 
-import ./parity_tags { Code, Word }
+import unicode
+import ./parity_tags { Code, Refusal, Word, widest_tag }
 
 // How many cases get each kind of reading.
 pub data Tally { clean: i128 = 0, repaired: i128 = 0, wrong_tag: i128 = 0, uncorrectable: i128 = 0 }
@@ -32,6 +33,87 @@ pub fn tally_stale_reads(code: Code, flips: Size) -> Tally {
 
   with_wrong_tag = List.filled_by(with_any_tag.size, at => with_any_tag[at] - with_right_tag[at])
   tally_syndromes(code, with_wrong_tag)
+}
+
+// How one tag width copes with some number of flips, in reads with the right tag.
+pub data TagCost {
+  tag_bits: Int,
+  tally: Tally,
+  // How many of the patterns were `uncorrectable` with one tag bit fewer, and are now `wrong_tag`.
+  lost: i128,
+}
+
+// Returns the cost of each tag width, from 0 to the widest, in patterns of exactly `flips` bits.
+pub fn per_tag_bit(data_bits: Int, check_bits: Int, flips: Size) -> List<TagCost> fails Refusal {
+  costs_of(every_width(data_bits, check_bits), flips)
+}
+
+// Returns a table to print, with a row for each tag width, that covers from 2 to `max_flips` flips.
+pub fn report(data_bits: Int, check_bits: Int, max_flips: Size = 4) -> Text fails Refusal {
+  codes = every_width(data_bits, check_bits)
+  var rows: List<List<Text>> = [["tag bits"]]
+  for code in codes { rows.push(["{code.shape.tag_bits}"]) }
+
+  for flips in 2..=min(max_flips, data_bits + check_bits) {
+    rows[0].append(["{flips} flips", "cost"])
+    for cost in costs_of(codes, flips) {
+      detected = percent(cost.tally.uncorrectable, cost.tally.total())
+      rows[cost.tag_bits + 1].append([detected, "{cost.lost}"])
+    }
+  }
+
+  rows[0].push("stale + 1 flip")
+  for code in codes {
+    stale = tally_stale_reads(code, 1)
+    rows[code.shape.tag_bits + 1].push(
+      percent(stale.wrong_tag + stale.uncorrectable, stale.total())
+    )
+  }
+
+  grid = unicode.format_table(rows, List.filled(rows[0].size, unicode.Align.right))
+  "{data_bits.with_noun("data bit", "data bits")}, {check_bits} check bits\n{grid}{legend}"
+}
+
+const legend = """
+  N flips: the share of such errors that a read with the right tag calls uncorrectable.
+  cost: how many more of them this tag bit causes to be blamed on the tag.
+  stale + 1 flip: the share of reads with a wrong tag and a flipped bit that get no data.
+  """
+
+// It rounds down, so that 100.00% means every case.
+fn percent(part: i128, whole: i128) -> Text {
+  if whole == 0 { return "-" }
+  hundredths = Int(part * 10_000 / whole)
+  "{hundredths / 100}.{(hundredths % 100).zero_pad(2)}%"
+}
+
+fn every_width(data_bits: Int, check_bits: Int) -> List<Code> fails Refusal {
+  var codes = List<Code>()
+  for tag_bits in 0..=widest_tag(data_bits, check_bits) {
+    codes.push(Code.new(data_bits, check_bits, tag_bits))
+  }
+
+  codes
+}
+
+fn costs_of(codes: [Code], flips: Size) -> List<TagCost> {
+  require not codes.is_empty()
+
+  // The stored bits have the same columns at every tag width, so one count serves for all.
+  counts = count_syndromes(codes[0], flips)
+  var costs = List<TagCost>()
+  for code in codes {
+    tally = tally_syndromes(code, counts)
+    lost = if costs.last() is some(last) {
+      last.tally.uncorrectable - tally.uncorrectable
+    } else {
+      0
+    }
+
+    costs.push(TagCost { tag_bits: code.shape.tag_bits, tally, lost })
+  }
+
+  costs
 }
 
 // For each syndrome, counts the sets of exactly `flips` stored bits that would cause it.

@@ -50,3 +50,64 @@ test "there's no way to flip more bits than a word has" {
   expect tally_flips(code, 8).total() == 1
   expect tally_flips(code, each(9, 1 << 40)) == Tally {}
 }
+
+test "each row is its own code's tally, and a tag bit only shifts the blame" {
+  (data_bits, check_bits) = each((64, 8), (20, 9), (64, 7), (1, 2))
+  flips = each(2..=4)
+  costs = per_tag_bit(data_bits, check_bits, flips)
+  expect costs.size == widest_tag(data_bits, check_bits) + 1
+
+  var blamed: i128 = 0
+  for tag_bits, cost in costs {
+    blamed += cost.lost
+    expect cost.tag_bits == tag_bits and cost.lost >= 0
+    expect cost.tally == tally_flips(Code.new(data_bits, check_bits, tag_bits), flips)
+    expect cost.tally.wrong_tag == blamed
+    expect cost.tally.clean == costs[0].tally.clean
+    expect cost.tally.repaired == costs[0].tally.repaired
+  }
+}
+
+// A tag splits the odd syndromes into groups, and two columns in one group look like a wrong tag.
+// No matrix with odd columns has fewer such pairs than one that deals them out evenly.
+fn fewest_pairs(columns: Int, groups: Int) -> Int {
+  var pairs = 0
+  for column in 0..columns { pairs += column / groups }
+  pairs
+}
+
+test "as few double flips are blamed on the tag as odd columns allow" {
+  (data_bits, check_bits) = each((64, 8), (32, 7), (16, 6), (5, 9), (64, 11))
+  for cost in per_tag_bit(data_bits, check_bits, 2) {
+    groups = 1 << (check_bits - 1 - cost.tag_bits)
+    expect cost.tally.wrong_tag == fewest_pairs(data_bits + check_bits, groups)
+  }
+}
+
+expect percent(1, 1) == "100.00%" and percent(99_999, 100_000) == "99.99%"
+expect percent(1, 99) == "1.01%" and percent(0, 0) == "-"
+expect report(64, 6) fails :too_few_check_bits
+
+// This is the extended Hamming code. Each of its 7 even syndromes comes from 4 pairs of bits and
+// from 8 sets of four, and the other 14 sets of four are codewords.
+test "the report for a code that can be worked out by hand" {
+  expect report(4, 4) == """
+    4 data bits, 4 check bits
+    tag bits  2 flips  cost  3 flips  cost  4 flips  cost  stale + 1 flip
+           0  100.00%     0    0.00%     0   80.00%     0               -
+           1   85.71%     4    0.00%     0   68.57%     8           0.00%
+           2   57.14%     8    0.00%     0   45.71%    16           0.00%
+           3    0.00%    16    0.00%     0    0.00%    32           0.00%
+    {legend}
+    """
+}
+
+test "the report has no columns for more flips than a word has bits" {
+  expect report(1, 2, 1 << 40).lines()[1]
+    == "tag bits  2 flips  cost  3 flips  cost  stale + 1 flip"
+}
+
+test "the last column is the share of stale reads that get no data" {
+  // With one tag bit, 16 of the 72 columns are that bit's syndrome away from another.
+  expect report(64, 8, 1).lines()[3].words().list() == ["1", "77.77%"]
+}
