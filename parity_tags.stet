@@ -36,7 +36,8 @@ pub type Code {
   pub readonly stored_columns: List<u16>,
   pub readonly tag_columns: List<u16>,
   pub readonly max_data: u64,
-  // For each of the data's eight bytes, what each of its values adds to the check bits.
+  // For each of the data's eight bytes, what each of its values adds to the check bits. Six tables
+  // of 11 bits were about 15% faster in bench/, but would take 24 KB of the cache, and not 4 KB.
   byte_checks: [[u16; 256]; 8],
   // What each tag adds to the check bits.
   tag_checks: List<u16>,
