@@ -34,9 +34,51 @@ pub fn Matrix.new(shape: Shape) -> Matrix {
 
 // Returns the xor of every subset of the columns. An index's bits say which columns are in it.
 pub fn span(columns: [u16]) -> List<u16> {
+  require columns.size < 16
+  claim result.size == 1 << columns.size and is_linear(result)
+
   var sums: List<u16> = [0]
-  for column in columns { sums.append(sums.map(sum => sum ^ column)) }
+  for at, column in columns {
+    invariant sums.size == 1 << at and is_linear(sums)
+
+    spec before = sums
+    sums.append(sums.map(sum => sum ^ column))
+    prove every a in 0..sums.size {
+      every b in 0..sums.size { 0 <= a ^ b < sums.size and sums[a ^ b] == sums[a] ^ sums[b] }
+    } by {
+      doubling_is_linear(before, sums, at, column, a, b)
+    }
+  }
+
   sums
+}
+
+// Whether the xor of two entries is the entry at the xor of their indexes.
+pub spec fn is_linear(sums: [u16]) -> Bool {
+  every a in 0..sums.size {
+    every b in 0..sums.size { 0 <= a ^ b < sums.size and sums[a ^ b] == sums[a] ^ sums[b] }
+  }
+}
+
+// The step of `span`'s loop keeps it linear, here for one pair of indexes.
+proof fn doubling_is_linear(half: [u16], whole: [u16], width: Int, column: u16, a: Int, b: Int) {
+  require 0 <= width < 16, half.size == 1 << width, whole.size == 2 * half.size, is_linear(half)
+  require every i, sum in whole {
+    sum == if i < half.size { half[i] } else { half[i - half.size] ^ column }
+  }
+
+  require 0 <= a < whole.size, 0 <= b < whole.size
+  claim 0 <= a ^ b < whole.size and whole[a ^ b] == whole[a] ^ whole[b]
+
+  spec low_a = if a < half.size { a } else { a - half.size }
+  spec low_b = if b < half.size { b } else { b - half.size }
+  spec low = low_a ^ low_b
+  prove 0 <= low < half.size and half[low] == half[low_a] ^ half[low_b]
+  prove a ^ b == low + if (a < half.size) == (b < half.size) { 0 } else { half.size }
+  prove whole[a] == if a < half.size { half[low_a] } else { half[low_a] ^ column }
+  prove whole[b] == if b < half.size { half[low_b] } else { half[low_b] ^ column }
+  prove whole[a ^ b]
+    == if (a < half.size) == (b < half.size) { half[low] } else { half[low] ^ column }
 }
 
 // Returns columns that span all the even syndromes, in the order in which tag bits take them.

@@ -6,8 +6,10 @@
 
 pub module
 
-import ./matrix { Matrix, span }
-import ./shape
+part promises
+
+import ./matrix { Matrix, is_linear, span }
+import ./shape { is_possible }
 
 pub type DataBits = shape.DataBits
 pub type CheckBits = shape.CheckBits
@@ -44,15 +46,59 @@ pub type Code {
   // What each syndrome other than zero means.
   verdicts: List<Verdict>,
 }
+  // The search for the matrix isn't proved. Instead its tables are checked once, as a code is
+  // built, and promises.stet shows that tables which pass keep the promises for every word and tag.
+  where max_data == u64.max_value() >> (64 - shape.data_bits),
+    tag_checks.size == 1 << shape.tag_bits and verdicts.size == 1 << shape.check_bits,
+    every byte in 0..8 {
+      every value in 0..256 { byte_checks[byte][value] < verdicts.size }
+    },
+    every check in tag_checks { check < verdicts.size },
+    every bit in 0..shape.data_bits {
+      every value in 0..256 {
+        means(
+          verdicts,
+          byte_checks[bit / 8][value] ^ byte_checks[bit / 8][value ^ (1 << (bit % 8))],
+          :flipped(u8(bit)),
+        )
+      }
+    },
+    every verdict in verdicts {
+      if verdict is :flipped(bit) { bit < shape.data_bits + shape.check_bits }
+    },
+    every row in 0..shape.check_bits {
+      means(verdicts, u16(1) << row, :flipped(u8(shape.data_bits + row)))
+    },
+    every difference in 1..tag_checks.size {
+      means(verdicts, tag_checks[difference], :tag_differs(u16(difference)))
+    }
+  claim is_linear(@tag_checks)
+
+fn means(verdicts: [Verdict], syndrome: u16, verdict: Verdict) -> Bool {
+  0 < syndrome < verdicts.size and verdicts[syndrome] == verdict
+}
 
 // Returns the most tag bits that a word with these widths can hide.
 pub fn widest_tag(data_bits: Int, check_bits: Int) -> Int fails Refusal {
+  claim succeeds == is_possible(data_bits, check_bits, 0)
+  claim if succeeds {
+    is_possible(data_bits, check_bits, result)
+      and not is_possible(data_bits, check_bits, result + 1)
+  }
+
   shape.widest_tag(data_bits, check_bits)
 }
 
 // Builds a code, or refuses if no matrix with these widths could both repair any one flip and tell
 // it from any wrong tag. The same widths always give the same matrix.
 pub fn Code.new(data_bits: Int, check_bits: Int, tag_bits: Int) -> Code fails Refusal {
+  claim succeeds == is_possible(data_bits, check_bits, tag_bits)
+  claim if succeeds {
+    result.shape.data_bits == data_bits
+      and result.shape.check_bits == check_bits
+      and result.shape.tag_bits == tag_bits
+  }
+
   widths = Shape.new(data_bits, check_bits, tag_bits)
   Matrix { stored_columns, tag_columns } = Matrix.new(widths)
   tag_checks = span(tag_columns)
@@ -68,11 +114,11 @@ pub fn Code.new(data_bits: Int, check_bits: Int, tag_bits: Int) -> Code fails Re
 }
 
 fn tabulate_bytes(data_columns: [u16]) -> [[u16; 256]; 8] {
+  // The bits past the end of a narrow word add nothing.
+  columns = List.filled_by(64, bit => if bit < data_columns.size { data_columns[bit] } else { 0 })
   var tables = [[u16(0); 256]; 8]
-  for byte in 0..data_columns.size.ceil_div(8) {
-    for value, check in span(data_columns[8 * byte..].first_items(8)) {
-      tables[byte][value] = check
-    }
+  for byte in 0..8 {
+    tables[byte].copy_from(span(columns[8 * byte..8 * byte + 8]))
   }
 
   tables
@@ -102,6 +148,9 @@ pub fn Code.fits(self, word: Word) -> Bool {
 // Returns the word to store. The tag takes part in its check bits, and is then thrown away.
 pub inline fn Code.encode(self, data: u64, tag: Int) -> Word {
   require data <= @max_data, 0 <= tag < @tag_count()
+  claim result.data == data and result.check < 1 << @shape.check_bits and @fits(result)
+  claim never panics
+  claim never allocates
 
   Word { data, check: @data_check(data) ^ @tag_checks[tag] }
 }
@@ -110,8 +159,10 @@ pub inline fn Code.encode(self, data: u64, tag: Int) -> Word {
 // that, encode the corrected data.
 pub inline fn Code.decode(self, word: Word, tag: Int) -> Reading {
   require @fits(word), 0 <= tag < @tag_count()
+  claim never panics
+  claim never allocates
 
-  syndrome = word.check ^ @data_check(word.data) ^ @tag_checks[tag]
+  syndrome = @syndrome(word, tag)
   if syndrome == 0 { return :clean(word.data) }
   match @verdicts[syndrome] {
     :flipped(bit) => :repaired(@flip(word, bit).data, bit)
@@ -123,6 +174,8 @@ pub inline fn Code.decode(self, word: Word, tag: Int) -> Reading {
 // Returns the word with one of its stored bits flipped, as a fault would leave it.
 pub fn Code.flip(self, word: Word, bit: Int) -> Word {
   require 0 <= bit < @stored_bits()
+  claim if @fits(word) { @fits(result) }
+  claim (result.data ^ word.data).count_ones() + (result.check ^ word.check).count_ones() == 1
 
   if bit < @shape.data_bits {
     Word { ..word, data: word.data ^ (u64(1) << bit) }
@@ -131,8 +184,30 @@ pub fn Code.flip(self, word: Word, bit: Int) -> Word {
   }
 }
 
+// The xor of the check bits that a word has, and those that its data and this tag would give it.
+inline fn Code.syndrome(self, word: Word, tag: Int) -> u16 {
+  require 0 <= tag < @tag_checks.size
+  claim if word.check < @verdicts.size { result < @verdicts.size }
+
+  word.check ^ @data_check(word.data) ^ @tag_checks[tag]
+}
+
 inline fn Code.data_check(self, data: u64) -> u16 {
-  var check: u16 = 0
-  for byte in 0..8 { check ^= @byte_checks[byte][u8.wrap(data >> (8 * byte))] }
-  check
+  claim result < @verdicts.size
+
+  @byte_check(data, 0)
+    ^ @byte_check(data, 1)
+    ^ @byte_check(data, 2)
+    ^ @byte_check(data, 3)
+    ^ @byte_check(data, 4)
+    ^ @byte_check(data, 5)
+    ^ @byte_check(data, 6)
+    ^ @byte_check(data, 7)
+}
+
+inline fn Code.byte_check(self, data: u64, byte: Int) -> u16 {
+  require 0 <= byte < 8
+  claim result < @verdicts.size
+
+  @byte_checks[byte][u8.wrap(data >> (8 * byte))]
 }

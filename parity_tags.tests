@@ -90,6 +90,14 @@ test "a tag, a word or a position that doesn't fit is never cut down to size" {
   expect panics(() => { _ = code.flip(word, bit) })
 }
 
+test "no code can have a matrix in which a tag looks like a flip" {
+  code = Code.new(8, 5, 1)
+  tag_checks = span([code.stored_columns[each(0, 12)]])
+  verdicts = tabulate_verdicts(5, code.stored_columns, tag_checks)
+  sim.allow_panics(1)
+  expect panics(() => { _ = Code { ..code, tag_checks, verdicts } })
+}
+
 // The plain version multiplies by the matrix a bit at a time, and searches for an explanation.
 fn plain_check(code: Code, data: u64, tag: Int) -> u16 {
   var check: u16 = 0
