@@ -2,7 +2,7 @@
 
 ## Open questions about the spec
 - **How wide is a word?** The spec doesn't say. A word has 1 to 64 data bits, as a u64 does, and 1 to 16 check bits, since the table has an entry for each value of the check bits.
-- **What if the tag is wrong and the data is damaged too?** The spec promises nothing, and the two can look like one flip or like none. Such a read may return data, and the report counts how often.
+- **What if the tag is wrong and a bit has flipped too?** "Undamaged data" is taken to include the check bits. The spec promises nothing beyond that, and the two can look like one flip or like none. Such a read may return data, and the report counts how often.
 - **Which multiple errors count as detected?** Only those that are diagnosed as damage. One that's blamed on the tag returns no data either, but it sends the designer after the wrong bug, so the report counts it as a tag bit's cost.
 
 ## Rules that must always hold
@@ -12,3 +12,8 @@
 4. A tag width is refused exactly when no parity matrix could keep rules 2 and 3.
 5. The tag isn't stored: a word holds its data bits and its check bits, and nothing else.
 6. The report's numbers are exact counts of what reads really answer.
+
+## Other rules that a user would notice
+- A tag of 0 bits is allowed. It gives a plain error-correcting code, whose only tag is 0.
+- The matrix depends only on the widths, and a wider tag just adds columns to it. So a word that was written under a narrower tag reads the same under a wider one.
+- The report rounds its percentages down, so 100.00% means every case.

@@ -1,3 +1,88 @@
 # parity_tags
 
-A Stet package that folds an ownership tag into a memory word's check bits, so that a read can tell a stale handle from a flipped bit without the tag being stored anywhere.
+A Stet package that folds an ownership tag into a memory word's check bits, so that a simulated memory can tell a stale handle from a flipped bit without storing the tag anywhere.
+
+The tag has its own columns in the parity matrix. It takes part in the check bits, and is then thrown away. Each read supplies the tag that it expects, and one table lookup classifies any mismatch.
+
+## Using it
+Add this folder to your project with `stet add DIR ecc/parity_tags`.
+
+```stet
+import ecc/parity_tags { Code }
+import ecc/parity_tags/costs
+
+fn show(code: Code, word: parity_tags.Word, tag: Int) {
+  Console.print(match code.decode(word, tag) {
+    :clean(data) => "{data}"
+    :repaired(data, bit) => "{data}, after repairing bit {bit}"
+    :wrong_tag(owner) => "stale handle: the word has tag {owner}"
+    :uncorrectable => "damaged beyond repair"
+  })
+}
+
+fn main() {
+  code = Code.new(data_bits: 64, check_bits: 8, tag_bits: 4)
+  word = code.encode(1234, tag: 5)   // Store these 72 bits, and keep the tag in the handle.
+  show(code, word, 5)                // 1234
+  show(code, code.flip(word, 17), 5) // 1234, after repairing bit 17
+  show(code, word, 6)                // stale handle: the word has tag 5
+  Console.print(costs.report(data_bits: 64, check_bits: 8))
+}
+```
+
+| Call | What it does |
+|-|-|
+| `Code.new(data_bits, check_bits, tag_bits)` | Builds a code for 1 to 64 data bits and 1 to 16 check bits, or fails with a `Refusal`. |
+| `widest_tag(data_bits, check_bits)` | Returns the most tag bits that fit, such as 7 for 64 data bits and 8 check bits. |
+| `code.encode(data, tag)` | Returns the `Word` to store. Tags run from 0 to `code.tag_count() - 1`. |
+| `code.decode(word, tag)` | Returns the data or a diagnosis. To write a repair back, encode the corrected data. |
+| `code.flip(word, bit)` | Injects a fault. Positions count the data bits first, and then the check bits. |
+| `code.stored_columns`, `code.tag_columns` | The parity matrix, with a number for each column. |
+| `costs.report(data_bits, check_bits, max_flips = 4)` | Returns the table below. |
+| `costs.per_tag_bit(data_bits, check_bits, flips)` | Returns each tag width's exact counts and cost, as data. |
+| `costs.tally_flips(code, flips)`, `costs.tally_stale_reads(code, flips)` | Count each kind of reading over every pattern of that many flips, with the right tag or with every wrong one. |
+
+A tag, data, a word or a position that doesn't fit the code panics, and is never cut down to size. `code.fits(word)` tests a word first.
+
+demo/main.stet is a small memory that catches a use after a free, and a double free. Build it with `stet build demo/main.stet -o tmp/demo`, and run tmp/demo.
+
+## What a tag bit costs
+```text
+64 data bits, 8 check bits
+tag bits  2 flips  cost  3 flips  cost  4 flips    cost  stale + 1 flip
+       0  100.00%     0   45.07%     0   99.20%       0               -
+       1   99.68%     8   45.07%     0   98.38%    8400          77.77%
+       2   98.12%    40   45.07%     0   96.82%   16080          55.55%
+       3   94.99%    80   45.07%     0   93.69%   32160          49.20%
+       4   88.73%   160   45.07%     0   87.44%   64320          46.66%
+       5   76.05%   324   45.07%     0   74.95%  128520          45.16%
+       6   50.70%   648   45.07%     0   49.96%  257040          44.44%
+       7    0.00%  1296   45.07%     0    0.00%  514080          44.09%
+N flips: the share of such errors that a read with the right tag calls uncorrectable.
+cost: how many more of them this tag bit causes to be blamed on the tag.
+stale + 1 flip: the share of reads with a wrong tag and a flipped bit that get no data.
+```
+
+- A tag bit costs diagnoses, and not data. With the right tag, the errors that it takes from `uncorrectable` become `wrong_tag`, and no more of them return wrong data.
+- A wrong tag and a flip together are two faults, and may be taken for one flip. That's the last column.
+- Spare check bits make tag bits cheap. With 64 data bits and 16 check bits, the first 8 tag bits cost nothing in double or triple flips.
+- Two flips never return data if `data_bits + check_bits <= 2^(check_bits - 1)`. Codes with fewer check bits, such as 64 and 7, keep the promises about one fault, but aren't tuned for more.
+
+## What's proved, and what's tested
+These are proved, for every code, data and tag:
+- An undamaged word that's read with its own tag gives back its data.
+- With the right tag, any one flipped bit is repaired, and the read says which bit it was.
+- With an undamaged word, a wrong tag always gives `wrong_tag`, with the tag that the word was written with.
+- A word holds just its data and its `check_bits` check bits.
+- Widths that are in range are refused exactly when `data_bits + check_bits + 2^tag_bits > 2^check_bits`. The check bits then have too few values to give each flip and each wrong tag a mismatch of its own.
+- `encode` and `decode` never allocate, and never panic on arguments that fit.
+
+The search for the matrix isn't proved. The proofs rest on a check of its tables, which runs in every `Code.new` and would panic if they were wrong. test/every_shape.stet builds all 7,784 possible codes, to show that it never does.
+
+These are only tested:
+- Two flips never return data, under the condition above. That's tried for every pair of bits in every such code.
+- The tables agree with the published matrix, by comparison with a plain version that works a bit at a time.
+- The tallies and the report are exact, by comparison with really flipping the bits in small codes. A tag bit only shifts the blame, and blames as few double flips on the tag as any matrix with odd-weight columns could.
+
+## Speed
+bench/main.stet times a memory of a million words. On one core of an AMD EPYC, a write or a clean read takes 2 to 3 ns, and a repair 3 to 4 ns. With 16 check bits, building a code takes about 1 ms, and the report 0.2 s.
