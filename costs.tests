@@ -111,3 +111,8 @@ test "the last column is the share of stale reads that get no data" {
   // With one tag bit, 16 of the 72 columns are that bit's syndrome away from another.
   expect report(64, 8, 1).lines()[3].words().list() == ["1", "77.77%"]
 }
+
+test "with 16 check bits, 8 tag bits cost nothing in double or triple flips" {
+  tally = tally_flips(Code.new(64, 16, 8), each(2, 3))
+  expect tally.uncorrectable == tally.total()
+}

@@ -140,3 +140,11 @@ test "the tables agree with the plain version on any word" (noise: u64, check: u
   expect code.encode(word.data, tag).check == plain_check(code, word.data, tag)
   expect code.decode(word, tag) == plain_decode(code, word, tag)
 }
+
+test "the tables agree with the plain version in the widest code" {
+  code = Code.new(64, 16, 15)
+  for tag in 0..code.tag_count() {
+    data = u64(tag) *% 0x9e37_79b9_7f4a_7c15
+    expect code.encode(data, tag).check == plain_check(code, data, tag)
+  }
+}
