@@ -18,10 +18,7 @@ fn try_flips(code: Code, word: Word, tags: [Int], flips: Int, from: Int, edit ta
   }
 }
 
-test "the tallies are what really flipping the bits gives" {
-  (data_bits, check_bits, tag_bits) = each((1, 2, 0), (8, 5, 2), (8, 6, 5), (9, 4, 1), (32, 7, 3))
-  flips = each(0..=3)
-  code = Code.new(data_bits, check_bits, tag_bits)
+fn expect_plain_tallies(code: Code, flips: Size) {
   owner = code.tag_count() * 2 / 3
   word = code.encode(0x9e37_79b9 & code.max_data, owner)
   wrong_tags = List.filled_by(code.tag_count(), tag => tag).filter(tag => tag != owner)
@@ -31,6 +28,21 @@ test "the tallies are what really flipping the bits gives" {
   try_flips(code, word, wrong_tags, flips, 0, edit stale)
   expect tally_flips(code, flips) == owned
   expect tally_stale_reads(code, flips) == stale
+}
+
+test "the tallies are what really flipping the bits gives" {
+  (data_bits, check_bits, tag_bits) = each((1, 2, 0), (8, 5, 2), (8, 6, 5), (9, 4, 1), (32, 7, 3))
+  expect_plain_tallies(Code.new(data_bits, check_bits, tag_bits), each(0..=3))
+}
+
+test "the tallies are exact for tags of more than a byte" {
+  (data_bits, check_bits, tag_bits, flips) = each((3, 10, 9, 3), (5, 13, 11, 2), (2, 16, 15, 1))
+  expect_plain_tallies(Code.new(data_bits, check_bits, tag_bits), flips)
+}
+
+test "every wrong tag is counted once, at every tag width" {
+  code = Code.new(64, 16, each(0..16))
+  expect tally_stale_reads(code, 0) == Tally { wrong_tag: (1 << code.shape.tag_bits) - 1 }
 }
 
 test "one fault is always explained, and two flips never return data" {
@@ -43,6 +55,11 @@ test "one fault is always explained, and two flips never return data" {
 test "counts that don't fit in 64 bits are still exact" {
   // This is 72 choose 36.
   expect "{tally_flips(Code.new(64, 8, 7), 36).total()}" == "442512540276836779204"
+}
+
+test "the largest tally is exact" {
+  // This is 80 choose 40, for each of 32,767 wrong tags.
+  expect "{tally_stale_reads(Code.new(64, 16, 15), 40).total()}" == "3522688708565226494117902540"
 }
 
 test "there's no way to flip more bits than a word has" {
