@@ -64,10 +64,7 @@ pub fn report(data_bits: Int, check_bits: Int, max_flips: Size = 4) -> Text fail
 
   rows[0].push("stale + 1 flip")
   for code in codes {
-    stale = tally_stale_reads(code, 1)
-    rows[code.shape.tag_bits + 1].push(
-      percent(stale.wrong_tag + stale.uncorrectable, stale.total())
-    )
+    rows[code.shape.tag_bits + 1].push(share_without_data(tally_stale_reads(code, 1)))
   }
 
   grid = unicode.format_table(rows, List.filled(rows[0].size, unicode.Align.right))
@@ -79,6 +76,10 @@ const legend = """
   cost: how many more of them this tag bit causes to be blamed on the tag.
   stale + 1 flip: the share of reads with a wrong tag and a flipped bit that get no data.
   """
+
+fn share_without_data(tally: Tally) -> Text {
+  percent(tally.wrong_tag + tally.uncorrectable, tally.total())
+}
 
 // It rounds down, so that 100.00% means every case.
 fn percent(part: i128, whole: i128) -> Text {

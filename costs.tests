@@ -129,6 +129,31 @@ test "the last column is the share of stale reads that get no data" {
   expect report(64, 8, 1).lines()[3].words().list() == ["1", "77.77%"]
 }
 
+// A wrong tag and one flip never read as `wrong_tag` or `clean`, so no report can show whether
+// those are counted on the right side. This tally is made up.
+test "a read that's blamed on the tag is one that gets no data" {
+  expect share_without_data(Tally { clean: 1, repaired: 2, wrong_tag: 4, uncorrectable: 9 })
+    == "81.25%"
+}
+
+test "the report in the README" {
+  expect report(64, 8) == """
+    64 data bits, 8 check bits
+    tag bits  2 flips  cost  3 flips  cost  4 flips    cost  stale + 1 flip
+           0  100.00%     0   45.07%     0   99.20%       0               -
+           1   99.68%     8   45.07%     0   98.38%    8400          77.77%
+           2   98.12%    40   45.07%     0   96.82%   16080          55.55%
+           3   94.99%    80   45.07%     0   93.69%   32160          49.20%
+           4   88.73%   160   45.07%     0   87.44%   64320          46.66%
+           5   76.05%   324   45.07%     0   74.95%  128520          45.16%
+           6   50.70%   648   45.07%     0   49.96%  257040          44.44%
+           7    0.00%  1296   45.07%     0    0.00%  514080          44.09%
+    N flips: the share of such errors that a read with the right tag calls uncorrectable.
+    cost: how many more of them this tag bit causes to be blamed on the tag.
+    stale + 1 flip: the share of reads with a wrong tag and a flipped bit that get no data.
+    """
+}
+
 test "with 16 check bits, 8 tag bits cost nothing in double or triple flips" {
   tally = tally_flips(Code.new(64, 16, 8), each(2, 3))
   expect tally.uncorrectable == tally.total()
