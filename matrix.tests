@@ -36,9 +36,10 @@ test "a check bit's column has only its own row" {
 }
 
 test "a narrower tag has the same matrix, with fewer tag columns" {
-  wide = widest_matrix(64, 8)
-  tag_bits = each(0..7)
-  narrow = Matrix.new(Shape.new(64, 8, tag_bits))
+  (data_bits, check_bits) = each(widths)
+  wide = widest_matrix(data_bits, check_bits)
+  tag_bits = each(0..=wide.tag_columns.size)
+  narrow = Matrix.new(Shape.new(data_bits, check_bits, tag_bits))
   expect narrow.stored_columns == wide.stored_columns
   expect narrow.tag_columns == wide.tag_columns[..tag_bits]
 }

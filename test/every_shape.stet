@@ -1,5 +1,6 @@
 // There are only a few thousand codes, so this builds them all. In each, it tries every single flip
-// and every difference of tags, and makes sure that one more tag bit than the widest is refused.
+// and every difference of tags, and makes sure that one more tag bit than the widest is refused. It
+// also compares each with the code whose tag is one bit narrower.
 
 import parity_tags { Code, Word }
 import random
@@ -36,10 +37,24 @@ fn check_double_flips(code: Code, word: Word, owner: Int) {
   }
 }
 
+fn check_widening(narrow: Code, wide: Code, data: u64, owner: Int) {
+  check(wide.stored_columns == narrow.stored_columns, wide, "a wider tag moved a stored column")
+  kept = wide.tag_columns[..narrow.shape.tag_bits]
+  check(kept == narrow.tag_columns, wide, "a wider tag moved a tag column")
+
+  word = narrow.encode(data, owner)
+  check(wide.encode(data, owner) == word, wide, "a wider tag changed a word")
+  for bit in 0..narrow.stored_bits() {
+    reading = wide.decode(narrow.flip(word, bit), owner)
+    check(reading == :repaired(data, bit), wide, "a narrower tag's word wasn't repaired")
+  }
+}
+
 fn main() {
   var rng = random.new(1), built = 0
   for check_bits in 1..=16 {
     for data_bits in 1..=64 {
+      var narrower: Code? = none
       for tag_bits in 0..=check_bits {
         has_room = data_bits + check_bits + (1 << tag_bits) <= 1 << check_bits
         code = Code.new(data_bits, check_bits, tag_bits) catch _ {
@@ -52,6 +67,11 @@ fn main() {
 
         check(has_room, code, "a tag that's too wide was accepted")
         check_code(code, rng.next() >> (64 - data_bits), rng.below(1 << tag_bits))
+        if narrower is some(narrow) {
+          check_widening(narrow, code, rng.next() & code.max_data, rng.below(narrow.tag_count()))
+        }
+
+        narrower = code
         built += 1
       }
     }
