@@ -8,6 +8,8 @@ data Reads { all: Int = 0, wrong_tag: Int = 0, uncorrectable: Int = 0 }
 
 // Reads the word after each way to flip `flips` more of the bits below `end`.
 fn read_damaged(code: Code, word: Word, tag: Int, flips: Int, end: Int, edit reads: Reads) {
+  claim terminates
+
   if flips > 0 {
     for bit in 0..end {
       read_damaged(code, code.flip(word, bit), tag, flips - 1, bit, edit reads)
