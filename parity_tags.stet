@@ -135,13 +135,23 @@ fn tabulate_verdicts(check_bits: Int, stored_columns: [u16], tag_checks: [u16]) 
 }
 
 // Tags run from 0 to one less than this.
-pub fn Code.tag_count(self) -> Size { @tag_checks.size }
+pub fn Code.tag_count(self) -> Size {
+  claim result == 1 << @shape.tag_bits
+
+  @tag_checks.size
+}
 
 // The number of bits in a word. Their positions count the data bits first, from the lowest.
-pub fn Code.stored_bits(self) -> Size { @shape.data_bits + @shape.check_bits }
+pub fn Code.stored_bits(self) -> Size {
+  claim result == @shape.data_bits + @shape.check_bits
+
+  @shape.data_bits + @shape.check_bits
+}
 
 // Whether a word has no more data bits or check bits than this code does.
 pub fn Code.fits(self, word: Word) -> Bool {
+  claim result == (word.data < 1 << @shape.data_bits and word.check < 1 << @shape.check_bits)
+
   word.data <= @max_data and word.check < @verdicts.size
 }
 
@@ -176,11 +186,23 @@ pub fn Code.flip(self, word: Word, bit: Int) -> Word {
   require 0 <= bit < @stored_bits()
   claim if @fits(word) { @fits(result) }
   claim (result.data ^ word.data).count_ones() + (result.check ^ word.check).count_ones() == 1
+  claim every at in 0..@stored_bits() { (@bit_at(result, at) != @bit_at(word, at)) == (at == bit) }
 
   if bit < @shape.data_bits {
     Word { ..word, data: word.data ^ (u64(1) << bit) }
   } else {
     Word { ..word, check: word.check ^ (u16(1) << (bit - @shape.data_bits)) }
+  }
+}
+
+// Whether the stored bit at a position is set.
+pub spec fn Code.bit_at(self, word: Word, at: Int) -> Bool {
+  require 0 <= at < @stored_bits()
+
+  if at < @shape.data_bits {
+    ((word.data >> at) & 1) == 1
+  } else {
+    ((word.check >> (at - @shape.data_bits)) & 1) == 1
   }
 }
 
