@@ -9,6 +9,8 @@
 // The stored bits' columns don't depend on the tag's width. So one more tag bit changes nothing
 // except that some syndromes which meant "uncorrectable" come to mean "wrong tag".
 
+part proofs/products
+
 import ./shape { CheckBits, Shape }
 
 pub data Matrix {
@@ -18,6 +20,12 @@ pub data Matrix {
 }
 
 pub fn Matrix.new(shape: Shape) -> Matrix {
+  claim result.stored_columns.size == shape.data_bits + shape.check_bits
+  claim result.tag_columns.size == shape.tag_bits
+  claim every row in 0..shape.check_bits {
+    result.stored_columns[shape.data_bits + row] == 1 << row
+  }
+
   basis = even_basis(shape.check_bits)
   evens = span(basis)
   check_columns = List.filled_by(shape.check_bits, row => u16(1) << row)
@@ -32,53 +40,31 @@ pub fn Matrix.new(shape: Shape) -> Matrix {
   }
 }
 
+// The product of a matrix and some bits: the xor of the columns whose bits are set.
+pub spec fn product(columns: [u16], bits: u64) -> u16 {
+  if columns.is_empty() { return 0 }
+  (if (bits & 1) == 1 { columns[0] } else { 0 }) ^ product(columns[1..], bits >> 1)
+}
+
 // Returns the xor of every subset of the columns. An index's bits say which columns are in it.
 pub fn span(columns: [u16]) -> List<u16> {
   require columns.size < 16
-  claim result.size == 1 << columns.size and is_linear(result)
+  claim result.size == 1 << columns.size
+  claim every bits, sum in result { sum == product(columns, u64(bits)) }
 
   var sums: List<u16> = [0]
   for at, column in columns {
-    invariant sums.size == 1 << at and is_linear(sums)
+    invariant sums.size == 1 << at
+    invariant every bits, sum in sums { sum == product(columns[..at], u64(bits)) }
 
-    spec before = sums
+    spec half = sums.size
     sums.append(sums.map(sum => sum ^ column))
-    prove every a in 0..sums.size {
-      every b in 0..sums.size { 0 <= a ^ b < sums.size and sums[a ^ b] == sums[a] ^ sums[b] }
-    } by {
-      doubling_is_linear(before, sums, at, column, a, b)
+    prove every bits, sum in sums { sum == product(columns[..at + 1], u64(bits)) } by {
+      last_column_doubles(columns[..at + 1], u64(if bits < half { bits } else { bits - half }))
     }
   }
 
   sums
-}
-
-// Whether the xor of two entries is the entry at the xor of their indexes.
-pub spec fn is_linear(sums: [u16]) -> Bool {
-  every a in 0..sums.size {
-    every b in 0..sums.size { 0 <= a ^ b < sums.size and sums[a ^ b] == sums[a] ^ sums[b] }
-  }
-}
-
-// The step of `span`'s loop keeps it linear, here for one pair of indexes.
-proof fn doubling_is_linear(half: [u16], whole: [u16], width: Int, column: u16, a: Int, b: Int) {
-  require 0 <= width < 16, half.size == 1 << width, whole.size == 2 * half.size, is_linear(half)
-  require every i, sum in whole {
-    sum == if i < half.size { half[i] } else { half[i - half.size] ^ column }
-  }
-
-  require 0 <= a < whole.size, 0 <= b < whole.size
-  claim 0 <= a ^ b < whole.size and whole[a ^ b] == whole[a] ^ whole[b]
-
-  spec low_a = if a < half.size { a } else { a - half.size }
-  spec low_b = if b < half.size { b } else { b - half.size }
-  spec low = low_a ^ low_b
-  prove 0 <= low < half.size and half[low] == half[low_a] ^ half[low_b]
-  prove a ^ b == low + if (a < half.size) == (b < half.size) { 0 } else { half.size }
-  prove whole[a] == if a < half.size { half[low_a] } else { half[low_a] ^ column }
-  prove whole[b] == if b < half.size { half[low_b] } else { half[low_b] ^ column }
-  prove whole[a ^ b]
-    == if (a < half.size) == (b < half.size) { half[low] } else { half[low] ^ column }
 }
 
 // Returns columns that span all the even syndromes, in the order in which tag bits take them.
@@ -112,6 +98,8 @@ fn even_basis(check_bits: CheckBits) -> List<u16> {
 // Keeping the tree balanced leaves the fewest such pairs, for every t at once. Among the leaves
 // that keep it balanced, the best is the one that the fewest triple flips would be mistaken for.
 fn choose_odd_columns(evens: [u16], check_columns: [u16], count: Size) -> List<u16> {
+  claim result.size == count
+
   var tree = Tree.new(evens.size), columns = List<u16>(), triples = List.filled(2 * evens.size, 0)
   for at in 0..check_columns.size + count {
     leaf = if at < check_columns.size {

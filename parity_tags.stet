@@ -6,9 +6,9 @@
 
 pub module
 
-part promises
+part promises, proofs/tables
 
-import ./matrix { Matrix, is_linear, span }
+import ./matrix { Matrix, product, span }
 import ./shape { is_possible }
 
 pub type DataBits = shape.DataBits
@@ -46,36 +46,53 @@ pub type Code {
   // What each syndrome other than zero means.
   verdicts: List<Verdict>,
 }
-  // The search for the matrix isn't proved. Instead its tables are checked once, as a code is
-  // built, and promises.stet shows that tables which pass keep the promises for every word and tag.
   where max_data == u64.max_value() >> (64 - shape.data_bits),
+    stored_columns.size == shape.data_bits + shape.check_bits,
+    tag_columns.size == shape.tag_bits,
     tag_checks.size == 1 << shape.tag_bits and verdicts.size == 1 << shape.check_bits,
     every byte in 0..8 {
       every value in 0..256 { byte_checks[byte][value] < verdicts.size }
     },
     every check in tag_checks { check < verdicts.size },
-    every bit in 0..shape.data_bits {
-      every value in 0..256 {
-        means(
-          verdicts,
-          byte_checks[bit / 8][value] ^ byte_checks[bit / 8][value ^ (1 << (bit % 8))],
-          :flipped(u8(bit)),
-        )
-      }
-    },
     every verdict in verdicts {
       if verdict is :flipped(bit) { bit < shape.data_bits + shape.check_bits }
-    },
-    every row in 0..shape.check_bits {
-      means(verdicts, u16(1) << row, :flipped(u8(shape.data_bits + row)))
-    },
-    every difference in 1..tag_checks.size {
-      means(verdicts, tag_checks[difference], :tag_differs(u16(difference)))
     }
-  claim is_linear(@tag_checks)
+  // The tables say just what the matrix does.
+  claim every row in 0..@shape.check_bits { @stored_columns[@shape.data_bits + row] == 1 << row }
+  claim multiplies_bytes(@byte_checks, @stored_columns[..@shape.data_bits])
+  claim every tag, check in @tag_checks { check == product(@tag_columns, u64(tag)) }
+  claim names_every_fault(@verdicts, @stored_columns, @tag_checks)
+  claim names_only_faults(@verdicts, @stored_columns, @tag_checks)
 
-fn means(verdicts: [Verdict], syndrome: u16, verdict: Verdict) -> Bool {
-  0 < syndrome < verdicts.size and verdicts[syndrome] == verdict
+// The check bits that the matrix gives some data and a tag.
+pub spec fn Code.matrix_check(self, data: u64, tag: Int) -> u16 {
+  require 0 <= tag < @tag_count()
+
+  product(@stored_columns[..@shape.data_bits], data) ^ product(@tag_columns, u64(tag))
+}
+
+// How a word's check bits differ from those.
+pub spec fn Code.matrix_syndrome(self, word: Word, tag: Int) -> u16 {
+  require 0 <= tag < @tag_count()
+
+  word.check ^ @matrix_check(word.data, tag)
+}
+
+// Whether the matrix bears a reading out. It's `uncorrectable` only if no one fault explains it.
+pub spec fn Code.bears_out(self, reading: Reading, word: Word, tag: Int) -> Bool {
+  require 0 <= tag < @tag_count()
+
+  syndrome = @matrix_syndrome(word, tag)
+  match reading {
+    :clean(data) => syndrome == 0 and data == word.data
+    :repaired(data, bit) => 0 <= bit < @stored_bits()
+      and syndrome == @stored_columns[bit]
+      and data == @flip(word, bit).data
+    :wrong_tag(owner) =>
+      0 <= owner < @tag_count() and owner != tag and word.check == @matrix_check(word.data, owner)
+    :uncorrectable => not @stored_columns.has(syndrome)
+      and every owner in 0..@tag_count() { word.check != @matrix_check(word.data, owner) }
+  }
 }
 
 // Returns the most tag bits that a word with these widths can hide.
@@ -102,36 +119,80 @@ pub fn Code.new(data_bits: Int, check_bits: Int, tag_bits: Int) -> Code fails Re
   widths = Shape.new(data_bits, check_bits, tag_bits)
   Matrix { stored_columns, tag_columns } = Matrix.new(widths)
   tag_checks = span(tag_columns)
+  verdicts = tabulate_verdicts(check_bits, stored_columns, tag_checks)
+  byte_checks = tabulate_bytes(stored_columns[..data_bits])
+  proof byte_checks_fit(byte_checks, stored_columns[..data_bits], check_bits)
+  proof matrix.product_of_zero(tag_columns)
   Code {
     shape: widths,
     max_data: u64.max_value() >> (64 - data_bits),
-    byte_checks: tabulate_bytes(stored_columns[..data_bits]),
-    verdicts: tabulate_verdicts(check_bits, stored_columns, tag_checks),
     stored_columns,
     tag_columns,
+    byte_checks,
     tag_checks,
+    verdicts,
   }
 }
 
 fn tabulate_bytes(data_columns: [u16]) -> [[u16; 256]; 8] {
+  claim multiplies_bytes(result, data_columns)
+
   // The bits past the end of a narrow word add nothing.
   columns = List.filled_by(64, bit => if bit < data_columns.size { data_columns[bit] } else { 0 })
   var tables = [[u16(0); 256]; 8]
   for byte in 0..8 {
+    invariant every done in 0..byte { multiplies_byte(tables[done], done, data_columns) }
+
     tables[byte].copy_from(span(columns[8 * byte..8 * byte + 8]))
+    prove every value in 0..256 {
+      tables[byte][value] == product(data_columns, u64(value) <<% (8 * byte))
+    } by {
+      matrix.product_of_window(data_columns, 8 * byte, columns[8 * byte..8 * byte + 8], u64(value))
+    }
   }
 
   tables
 }
 
-fn tabulate_verdicts(check_bits: Int, stored_columns: [u16], tag_checks: [u16]) -> List<Verdict> {
+fn tabulate_verdicts(
+  check_bits: CheckBits,
+  stored_columns: [u16],
+  tag_checks: [u16],
+) -> List<Verdict> {
+  require stored_columns.size <= 256, tag_checks.size <= 1 << 16
+  claim result.size == 1 << check_bits
+  claim names_every_fault(result, stored_columns, tag_checks)
+  claim names_only_faults(result, stored_columns, tag_checks)
+
   var verdicts = List.filled(1 << check_bits, Verdict.uncorrectable)
-  for bit, column in stored_columns { verdicts[column] = :flipped(u8(bit)) }
+  for bit, column in stored_columns {
+    invariant every done in 0..bit { means(verdicts, stored_columns[done], :flipped(u8(done))) }
+    invariant names_only_faults(verdicts, stored_columns, tag_checks)
+
+    assign(edit verdicts, column, :flipped(u8(bit)))
+  }
+
   for difference in 1..tag_checks.size {
-    verdicts[tag_checks[difference]] = :tag_differs(u16(difference))
+    invariant names_every_fault(
+      verdicts,
+      stored_columns,
+      tag_checks[..min(difference, tag_checks.size)],
+    )
+    invariant names_only_faults(verdicts, stored_columns, tag_checks)
+
+    assign(edit verdicts, tag_checks[difference], :tag_differs(u16(difference)))
   }
 
   verdicts
+}
+
+// The search for the matrix isn't proved, so the promises rest on this check of its answer.
+fn assign(edit verdicts: [Verdict], syndrome: u16, verdict: Verdict) {
+  if not (0 < syndrome < verdicts.size and verdicts[syndrome] is :uncorrectable) {
+    panic("the matrix gives each fault a syndrome to itself")
+  }
+
+  verdicts[syndrome] = verdict
 }
 
 // Tags run from 0 to one less than this.
@@ -145,7 +206,7 @@ pub fn Code.tag_count(self) -> Size {
 pub fn Code.stored_bits(self) -> Size {
   claim result == @shape.data_bits + @shape.check_bits
 
-  @shape.data_bits + @shape.check_bits
+  @stored_columns.size
 }
 
 // Whether a word has no more data bits or check bits than this code does.
@@ -159,6 +220,7 @@ pub fn Code.fits(self, word: Word) -> Bool {
 pub inline fn Code.encode(self, data: u64, tag: Int) -> Word {
   require data <= @max_data, 0 <= tag < @tag_count()
   claim result.data == data and result.check < 1 << @shape.check_bits and @fits(result)
+  claim result == Word { data, check: @matrix_check(data, tag) }
   claim never panics
   claim never allocates
 
@@ -169,10 +231,12 @@ pub inline fn Code.encode(self, data: u64, tag: Int) -> Word {
 // that, encode the corrected data.
 pub inline fn Code.decode(self, word: Word, tag: Int) -> Reading {
   require @fits(word), 0 <= tag < @tag_count()
+  claim @bears_out(result, word, tag)
   claim never panics
   claim never allocates
 
   syndrome = @syndrome(word, tag)
+  proof tags_differ_by_xor(self, word, tag)
   if syndrome == 0 { return :clean(word.data) }
   match @verdicts[syndrome] {
     :flipped(bit) => :repaired(@flip(word, bit).data, bit)
@@ -210,12 +274,16 @@ pub spec fn Code.bit_at(self, word: Word, at: Int) -> Bool {
 inline fn Code.syndrome(self, word: Word, tag: Int) -> u16 {
   require 0 <= tag < @tag_checks.size
   claim if word.check < @verdicts.size { result < @verdicts.size }
+  claim result == @matrix_syndrome(word, tag)
 
   word.check ^ @data_check(word.data) ^ @tag_checks[tag]
 }
 
 inline fn Code.data_check(self, data: u64) -> u16 {
   claim result < @verdicts.size
+  claim result == product(@stored_columns[..@shape.data_bits], data) by {
+    bytes_add_up(@stored_columns[..@shape.data_bits], data)
+  }
 
   @byte_check(data, 0)
     ^ @byte_check(data, 1)
@@ -230,6 +298,7 @@ inline fn Code.data_check(self, data: u64) -> u16 {
 inline fn Code.byte_check(self, data: u64, byte: Int) -> u16 {
   require 0 <= byte < 8
   claim result < @verdicts.size
+  claim result == product(@stored_columns[..@shape.data_bits], only_byte(data, byte))
 
   @byte_checks[byte][u8.wrap(data >> (8 * byte))]
 }

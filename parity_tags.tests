@@ -93,9 +93,19 @@ test "a tag, a word or a position that doesn't fit is never cut down to size" {
 test "no code can have a matrix in which a tag looks like a flip" {
   code = Code.new(8, 5, 1)
   tag_checks = span([code.stored_columns[each(0, 12)]])
-  verdicts = tabulate_verdicts(5, code.stored_columns, tag_checks)
   sim.allow_panics(1)
-  expect panics(() => { _ = Code { ..code, tag_checks, verdicts } })
+  expect panics(() => { _ = tabulate_verdicts(5, code.stored_columns, tag_checks) })
+}
+
+test "no code can have a column that's zero, too large or used twice" {
+  (stored, tag) = each((0, 0), (8, 9), (4, 3))
+  sim.allow_panics(2)
+  expect tabulate_verdicts(3, [7, 1, 2, 4], span([3, 5])).size == 8
+  expect panics(() => {
+    _ = tabulate_verdicts(3, [u16(stored), 1, 2, 4], span([3, 5]))
+  })
+
+  expect panics(() => { _ = tabulate_verdicts(3, [7, 1, 2, 4], span([3, u16(tag)])) })
 }
 
 // The plain version multiplies by the matrix a bit at a time, and searches for an explanation.

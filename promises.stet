@@ -13,16 +13,14 @@ pub proof fn one_flip_is_repaired(code: Code, data: u64, tag: Int, bit: Int) {
   require data <= code.max_data, 0 <= tag < code.tag_count(), 0 <= bit < code.stored_bits()
   claim code.decode(code.flip(code.encode(data, tag), bit), tag) == :repaired(data, bit)
 
-  spec damaged = code.flip(code.encode(data, tag), bit)
-  if bit < code.shape.data_bits {
-    a_data_flip_is_recognized(code, data, bit)
-    prove code.syndrome(damaged, tag) == code.data_check(data) ^ code.data_check(damaged.data)
-  } else {
-    prove code.syndrome(damaged, tag) == u16(1) << (bit - code.shape.data_bits)
-  }
-
-  prove means(code.verdicts, code.syndrome(damaged, tag), :flipped(u8(bit)))
+  spec word = code.encode(data, tag)
+  spec damaged = code.flip(word, bit)
   prove code.flip(damaged, bit).data == data
+  prove code.matrix_syndrome(word, tag) == 0
+  a_flip_adds_its_column(code, word, tag, bit)
+  prove code.matrix_syndrome(damaged, tag) == code.stored_columns[bit]
+  prove code.syndrome(damaged, tag) == code.stored_columns[bit]
+  prove means(code.verdicts, code.stored_columns[bit], :flipped(u8(bit)))
 }
 
 pub proof fn a_wrong_tag_is_caught(code: Code, data: u64, owner: Int, tag: Int) {
@@ -30,25 +28,22 @@ pub proof fn a_wrong_tag_is_caught(code: Code, data: u64, owner: Int, tag: Int) 
   require tag != owner
   claim code.decode(code.encode(data, owner), tag) == :wrong_tag(owner)
 
+  tags_add_up(code, owner, tag)
   prove code.syndrome(code.encode(data, owner), tag) == code.tag_checks[owner ^ tag]
 }
 
-// A flip changes only one byte, so the other seven tables cancel out.
-proof fn a_data_flip_is_recognized(code: Code, data: u64, bit: Int) {
-  require 0 <= bit < code.shape.data_bits
+// Flipping a bit changes the syndrome by that bit's column.
+pub proof fn a_flip_adds_its_column(code: Code, word: Word, tag: Int, bit: Int) {
+  require 0 <= tag < code.tag_count(), 0 <= bit < code.stored_bits()
+  claim code.matrix_syndrome(code.flip(word, bit), tag)
+    == code.matrix_syndrome(word, tag) ^ code.stored_columns[bit]
 
-  spec flipped = data ^ (u64(1) << bit)
-  claim means(code.verdicts, code.data_check(data) ^ code.data_check(flipped), :flipped(u8(bit)))
-
-  spec table = code.byte_checks[bit / 8]
-  spec value = Int(u8.wrap(data >> (8 * (bit / 8))))
-  prove every byte in 0..8 {
-    Int(u8.wrap(flipped >> (8 * byte)))
-      == if byte == bit / 8 { value ^ (1 << (bit % 8)) } else { Int(u8.wrap(data >> (8 * byte))) }
-  }
-
-  prove code.data_check(data) ^ code.data_check(flipped)
-      == table[value] ^ table[value ^ (1 << (bit % 8))] by {
-    cases bit / 8
+  spec data_columns = code.stored_columns[..code.shape.data_bits]
+  if bit < code.shape.data_bits {
+    matrix.product_is_linear(data_columns, word.data, u64(1) << bit)
+    matrix.product_of_one_bit(data_columns, bit)
+  } else {
+    prove code.stored_columns[code.shape.data_bits + (bit - code.shape.data_bits)]
+      == u16(1) << (bit - code.shape.data_bits)
   }
 }

@@ -12,6 +12,7 @@ fn read_damaged(code: Code, word: Word, tag: Int, flips: Int, end: Int, edit rea
 
   if flips > 0 {
     for bit in 0..end {
+      // allow(deep-input): each call flips a lower bit, and a word has at most 80.
       read_damaged(code, code.flip(word, bit), tag, flips - 1, bit, edit reads)
     }
 

@@ -1,0 +1,72 @@
+// Facts about the product of a matrix and some bits.
+
+part of matrix
+
+pub proof fn product_of_zero(columns: [u16]) {
+  claim product(columns, 0) == 0
+
+  if not columns.is_empty() { product_of_zero(columns[1..]) }
+}
+
+pub proof fn product_of_one_bit(columns: [u16], at: Int) {
+  require 0 <= at < columns.size, at < 64
+  claim product(columns, u64(1) << at) == columns[at]
+
+  if at == 0 {
+    product_of_zero(columns[1..])
+  } else {
+    prove (u64(1) << at) >> 1 == u64(1) << (at - 1) and ((u64(1) << at) & 1) == 0
+    product_of_one_bit(columns[1..], at - 1)
+  }
+}
+
+pub proof fn product_is_linear(columns: [u16], a: u64, b: u64) {
+  claim product(columns, a ^ b) == product(columns, a) ^ product(columns, b)
+
+  if not columns.is_empty() {
+    prove (a ^ b) >> 1 == (a >> 1) ^ (b >> 1)
+    product_is_linear(columns[1..], a >> 1, b >> 1)
+  }
+}
+
+pub proof fn product_fits(columns: [u16], bits: u64, rows: Int) {
+  require 0 <= rows <= 16, every column in columns { column < 1 << rows }
+  claim product(columns, bits) < 1 << rows
+
+  if not columns.is_empty() { product_fits(columns[1..], bits >> 1, rows) }
+}
+
+// The last column adds itself to each product of the others, when its bit is set.
+pub proof fn last_column_doubles(columns: [u16], bits: u64) {
+  spec last = columns.size - 1
+
+  require 0 <= last < 16, bits < 1 << last
+
+  claim product(columns, bits) == product(columns[..last], bits)
+  claim product(columns, bits + (u64(1) << last)) == product(columns[..last], bits) ^ columns[last]
+
+  if last > 0 {
+    prove (bits + (u64(1) << last)) >> 1 == (bits >> 1) + (u64(1) << (last - 1))
+    prove ((bits + (u64(1) << last)) & 1) == (bits & 1)
+    prove columns[1..][..last - 1] == columns[..last][1..]
+    last_column_doubles(columns[1..], bits >> 1)
+  }
+}
+
+// Some bits that are shifted up meet only a window of the columns.
+pub proof fn product_of_window(columns: [u16], from: Int, window: [u16], bits: u64) {
+  require 0 <= from < 64, from + window.size <= 64, bits < 1 << window.size
+  require every at, column in window { column == (columns.get(from + at) else 0) }
+  claim product(columns, bits <<% from) == product(window, bits)
+  decreases from + window.size
+
+  spec rest = if columns.is_empty() { columns } else { columns[1..] }
+  if window.is_empty() {
+    product_of_zero(columns)
+  } else if from > 0 {
+    prove (bits <<% from) >> 1 == bits <<% (from - 1) and ((bits <<% from) & 1) == 0
+    product_of_window(rest, from - 1, window, bits)
+  } else {
+    product_of_window(rest, 0, window[1..], bits >> 1)
+  }
+}
