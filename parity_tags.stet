@@ -6,7 +6,7 @@
 
 pub module
 
-part promises, proofs/tables
+part promises, limit, proofs/tables
 
 import ./matrix { Matrix, product, span }
 import ./shape { is_possible }

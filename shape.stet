@@ -2,8 +2,8 @@
 //
 // A read's syndrome is the xor of the check bits that it finds and those that it expects. There are
 // 2^check_bits syndromes. Each stored bit needs one to itself, so that its flip can be repaired.
-// The differences between two tags need 2^tag_bits more, counting zero for a clean read. No matrix
-// can do with fewer, and matrix.stet builds one whenever there are that many.
+// The differences between two tags need 2^tag_bits more, counting zero for a clean read. limit.stet
+// proves that no matrix can do with fewer, and matrix.stet builds one whenever there are that many.
 
 must only panic explicitly
 
