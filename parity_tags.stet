@@ -6,7 +6,7 @@
 
 pub module
 
-part promises, limit, proofs/tables
+part promises, limit, widening, proofs/tables
 
 import ./matrix { Matrix, product, span }
 import ./shape { is_possible }
