@@ -28,6 +28,10 @@ pub fn Matrix.new(shape: Shape) -> Matrix {
 
   basis = even_basis(shape.check_bits)
   evens = span(basis)
+  prove every at, even in evens { even < 1 << shape.check_bits } by {
+    product_fits(basis, u64(at), shape.check_bits)
+  }
+
   check_columns = List.filled_by(shape.check_bits, row => u16(1) << row)
   odd_count = min(shape.data_bits, evens.size - shape.check_bits)
   data_columns = choose_odd_columns(evens, check_columns, odd_count)
@@ -73,13 +77,21 @@ pub fn span(columns: [u16]) -> List<u16> {
 // that off as long as possible, the words of an extended Hamming code come first, since no sum of
 // those has a weight of two. The columns that join two rows come last.
 fn even_basis(check_bits: CheckBits) -> List<u16> {
+  claim result.size == check_bits - 1
+  claim every column in result { column < 1 << check_bits }
+
   var hamming_words = List<u16>(), row_pairs = List<u16>()
   for row in reverse 1..check_bits {
+    invariant every column in hamming_words { column < 1 << check_bits }
+    invariant every column in row_pairs { column < 1 << check_bits }
+
     var column = u16(1) << row
     if row.is_power_of_two() {
       row_pairs.push(column | 1)
     } else {
       for parity_row in [1, 2, 4, 8] {
+        invariant column < 1 << check_bits
+
         if (row & parity_row) != 0 { column |= 1 << parity_row }
       }
 
@@ -98,10 +110,16 @@ fn even_basis(check_bits: CheckBits) -> List<u16> {
 // Keeping the tree balanced leaves the fewest such pairs, for every t at once. Among the leaves
 // that keep it balanced, the best is the one that the fewest triple flips would be mistaken for.
 fn choose_odd_columns(evens: [u16], check_columns: [u16], count: Size) -> List<u16> {
+  spec syndromes = 1 << check_columns.size
+  proved require 1 <= check_columns.size <= 16 and count <= 64
+  proved require 2 * evens.size == syndromes and every even in evens { even < syndromes }
   claim result.size == count
 
   var tree = Tree.new(evens.size), columns = List<u16>(), triples = List.filled(2 * evens.size, 0)
   for at in 0..check_columns.size + count {
+    invariant tree.loads.size == syndromes and every load in tree.loads { load <= at }
+    invariant columns.size == at and every column in columns { column < syndromes }
+
     leaf = if at < check_columns.size {
       evens.find(check_columns[at] ^ 1) else panic("the basis spans every even syndrome")
     } else {
@@ -128,8 +146,16 @@ type Tree { loads: List<u8> }
 fn Tree.new(leaf_count: Size) -> Tree { Tree { loads: List.filled(2 * leaf_count, u8(0)) } }
 
 fn Tree.occupy(edit self, leaf: Size) {
+  proved require leaf < @loads.size / 2 and every load in @loads { load < 255 }
+  claim @loads.size == old @loads.size and every at, load in @loads { load <= (old @loads)[at] + 1 }
+
   var node = @loads.size / 2 + leaf
   while node > 0 {
+    invariant node < @loads.size and @loads.size == old @loads.size
+    invariant every at, load in @loads {
+      load <= (old @loads)[at] + if at > node { 1 } else { 0 }
+    }
+
     decreases node
 
     @loads[node] += 1
@@ -139,11 +165,20 @@ fn Tree.occupy(edit self, leaf: Size) {
 
 // Returns the leaves that can be reached without ever taking the fuller of two branches.
 fn Tree.emptiest_leaves(self) -> List<Int> {
+  proved require any height in 1..=16 { @loads.size == 1 << height }
+  claim every leaf in result { 0 <= leaf < @loads.size / 2 }
+
   leaf_count = @loads.size / 2
   var nodes: List<Int> = [1]
-  for _ in 0..leaf_count.trailing_zeros() {
+  prove leaf_count.trailing_zeros() < 16 and 1 << leaf_count.trailing_zeros() == leaf_count
+  for depth in 0..leaf_count.trailing_zeros() {
+    invariant every node in nodes { 1 << depth <= node < 2 << depth }
+
+    prove 2 << depth <= leaf_count
     var children = List<Int>()
     for node in nodes {
+      invariant every child in children { 2 << depth <= child < 4 << depth }
+
       (left, right) = (2 * node, 2 * node + 1)
       if @loads[left] <= @loads[right] { children.push(left) }
       if @loads[right] <= @loads[left] { children.push(right) }

@@ -6,6 +6,8 @@
 
 pub module
 
+must only panic explicitly
+
 part promises, limit, widening, proofs/tables
 
 import ./matrix { Matrix, product, span }
@@ -50,13 +52,14 @@ pub type Code {
     stored_columns.size == shape.data_bits + shape.check_bits,
     tag_columns.size == shape.tag_bits,
     tag_checks.size == 1 << shape.tag_bits and verdicts.size == 1 << shape.check_bits,
-    every byte in 0..8 {
-      every value in 0..256 { byte_checks[byte][value] < verdicts.size }
-    },
-    every check in tag_checks { check < verdicts.size },
+    // The claims imply this too, but only a `where` takes the guard out of a repair.
     every verdict in verdicts {
       if verdict is :flipped(bit) { bit < shape.data_bits + shape.check_bits }
     }
+  claim every byte in 0..8 {
+    every value in 0..256 { @byte_checks[byte][value] < @verdicts.size }
+  }
+  claim every check in @tag_checks { check < @verdicts.size }
   // The tables say just what the matrix does.
   claim every row in 0..@shape.check_bits { @stored_columns[@shape.data_bits + row] == 1 << row }
   claim multiplies_bytes(@byte_checks, @stored_columns[..@shape.data_bits])
@@ -123,6 +126,8 @@ pub fn Code.new(data_bits: Int, check_bits: Int, tag_bits: Int) -> Code fails Re
   byte_checks = tabulate_bytes(stored_columns[..data_bits])
   proof byte_checks_fit(byte_checks, stored_columns[..data_bits], check_bits)
   proof matrix.product_of_zero(tag_columns)
+
+  // allow(slow-guard): it's one pass over the verdicts here, and saves a test in every repair.
   Code {
     shape: widths,
     max_data: u64.max_value() >> (64 - data_bits),

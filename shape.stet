@@ -42,6 +42,7 @@ pub type Shape {
   pub readonly check_bits: CheckBits,
   pub readonly tag_bits: TagBits,
 }
+  claim is_possible(@data_bits, @check_bits, @tag_bits)
 
 pub fn Shape.new(data_bits: Int, check_bits: Int, tag_bits: Int) -> Shape fails Refusal {
   claim succeeds == is_possible(data_bits, check_bits, tag_bits)
