@@ -5,8 +5,12 @@
 
 pub module
 
+part exact, proofs/counting
+
 import unicode
-import ./parity_tags { Code, Refusal, Word, widest_tag }
+import ./matrix { product }
+import ./parity_tags { Code, Reading, Refusal, Word, widest_tag }
+import ./shape { is_possible }
 
 // How many cases get each kind of reading.
 pub data Tally { clean: i128 = 0, repaired: i128 = 0, wrong_tag: i128 = 0, uncorrectable: i128 = 0 }
@@ -16,7 +20,12 @@ pub fn Tally.total(self) -> i128 { @clean + @repaired + @wrong_tag + @uncorrecta
 // Tallies reads with the right tag, over every way to flip exactly `flips` of a word's bits. With
 // two flips or more, each `clean` or `repaired` has returned wrong data.
 pub fn tally_flips(code: Code, flips: Size) -> Tally {
-  tally_syndromes(code, count_syndromes(code, flips))
+  claim tallies_flips(result, code, flips)
+
+  counts = count_syndromes(code, flips)
+  tally = tally_syndromes(code, counts)
+  proof flips_are_tallied(code, flips, counts, tally)
+  tally
 }
 
 // Tallies reads with every wrong tag, over every way to flip exactly `flips` of a word's bits. Each
@@ -45,7 +54,31 @@ pub data TagCost {
 
 // Returns the cost of each tag width, from 0 to the widest, in patterns of exactly `flips` bits.
 pub fn per_tag_bit(data_bits: Int, check_bits: Int, flips: Size) -> List<TagCost> fails Refusal {
-  costs_of(every_width(data_bits, check_bits), flips)
+  claim succeeds == is_possible(data_bits, check_bits, 0)
+  claim if succeeds {
+    result.size == widest_tag(data_bits, check_bits) + 1 and charges_each_bit(result)
+  }
+
+  claim if succeeds {
+    every tag_bits, cost in result {
+      every code: Code {
+        if has_widths(code, data_bits, check_bits, tag_bits) {
+          tallies_flips(cost.tally, code, flips)
+        }
+      }
+    }
+  }
+
+  codes = every_width(data_bits, check_bits)
+  prove every tag_bits, built in codes {
+    every code: Code {
+      if has_widths(code, data_bits, check_bits, tag_bits) { identical(code, built) }
+    }
+  } by {
+    parity_tags.the_widths_decide_the_code(code, built)
+  }
+
+  costs_of(codes, flips)
 }
 
 // Returns a table to print, with a row for each tag width, that covers from 2 to `max_flips` flips.
@@ -89,9 +122,20 @@ fn percent(part: i128, whole: i128) -> Text {
 }
 
 fn every_width(data_bits: Int, check_bits: Int) -> List<Code> fails Refusal {
+  claim succeeds == is_possible(data_bits, check_bits, 0)
+  claim if succeeds {
+    result.size == widest_tag(data_bits, check_bits) + 1
+      and are_widenings(result)
+      and every tag_bits, code in result { has_widths(code, data_bits, check_bits, tag_bits) }
+  }
+
   var codes = List<Code>()
-  for tag_bits in 0..=widest_tag(data_bits, check_bits) {
+  for tag_bits in 0..widest_tag(data_bits, check_bits) + 1 {
+    invariant codes.size == tag_bits and are_widenings(codes)
+    invariant every at, code in codes { has_widths(code, data_bits, check_bits, at) }
+
     codes.push(Code.new(data_bits, check_bits, tag_bits))
+    proof parity_tags.a_wider_tag_just_adds_columns(codes[0], codes[tag_bits])
   }
 
   codes
@@ -99,12 +143,19 @@ fn every_width(data_bits: Int, check_bits: Int) -> List<Code> fails Refusal {
 
 fn costs_of(codes: [Code], flips: Size) -> List<TagCost> {
   require not codes.is_empty()
+  proved require are_widenings(codes)
+  claim result.size == codes.size and charges_each_bit(result)
+  claim every at, cost in result { tallies_flips(cost.tally, codes[at], flips) }
 
   // The stored bits have the same columns at every tag width, so one count serves for all.
   counts = count_syndromes(codes[0], flips)
   var costs = List<TagCost>()
-  for code in codes {
+  for at, code in codes {
+    invariant costs.size == at and charges_each_bit(costs)
+    invariant every done, cost in costs { tallies_flips(cost.tally, codes[done], flips) }
+
     tally = tally_syndromes(code, counts)
+    proof flips_are_tallied(code, flips, counts, tally)
     lost = if costs.last() is some(last) {
       last.tally.uncorrectable - tally.uncorrectable
     } else {
@@ -119,6 +170,8 @@ fn costs_of(codes: [Code], flips: Size) -> List<TagCost> {
 
 // For each syndrome, counts the sets of exactly `flips` stored bits that would cause it.
 fn count_syndromes(code: Code, flips: Size) -> List<i128> {
+  claim counts_ways(result, code, code.stored_bits(), flips)
+
   zeros = List.filled(1 << code.shape.check_bits, i128(0))
   if flips > code.stored_bits() { return zeros }
 
@@ -126,21 +179,56 @@ fn count_syndromes(code: Code, flips: Size) -> List<i128> {
   var counts = List.filled(flips + 1, zeros)
   counts[0][0] = 1
   for seen, column in code.stored_columns {
+    invariant counts.size == flips + 1
+    invariant every n, row in counts { counts_ways(row, code, seen, n) }
+
     // The largest sets go first, so that none takes this column twice.
-    for n in reverse 1..=min(flips, seen + 1) { add_shifted(edit counts[n], counts[n - 1], column) }
+    for n in reverse 1..min(flips, seen + 1) + 1 {
+      invariant counts.size == flips + 1
+      invariant every m, row in counts {
+        counts_ways(row, code, if m == 0 or m >= n { seen + 1 } else { seen }, m)
+      }
+
+      spec before = counts[n]
+      proof ways_are_few(before, code, seen, n)
+      proof ways_are_few(counts[n - 1], code, seen, n - 1)
+      add_shifted(edit counts[n], counts[n - 1], column)
+      proof one_more_column(code, seen, n, before, counts[n - 1], counts[n])
+    }
   }
 
   counts.remove(flips)
 }
 
 fn add_shifted(edit totals: [i128], counts: [i128], column: u16) {
-  for syndrome, count in counts { totals[syndrome ^ Int(column)] += count }
+  proved require totals.size == counts.size and column < counts.size
+  proved require any rows in 1..=16 { counts.size == 1 << rows }
+  proved require are_within(totals, 1 << 80) and are_within(counts, 1 << 80)
+  claim every at, total in totals {
+    0 <= at ^ Int(column) < counts.size and total == (old totals)[at] + counts[at ^ Int(column)]
+  }
+
+  for syndrome, count in counts {
+    invariant every at, total in totals {
+      0 <= at ^ Int(column) < counts.size
+        and total
+          == (old totals)[at]
+            + if at ^ Int(column) < syndrome { counts[at ^ Int(column)] } else { 0 }
+    }
+
+    totals[syndrome ^ Int(column)] += count
+  }
 }
 
 // Asks the real decoder about each syndrome. With no data and no tag, it's the word's check bits.
 fn tally_syndromes(code: Code, counts: [i128]) -> Tally {
+  proved require counts.size == 1 << code.shape.check_bits
+  claim every kind: Kind { result.count(kind) == weigh(code, kind, counts, counts.size) }
+
   var tally = Tally {}
   for syndrome, count in counts {
+    invariant every kind: Kind { tally.count(kind) == weigh(code, kind, counts, syndrome) }
+
     match code.decode(Word { data: 0, check: u16(syndrome) }, 0) {
       :clean(_) => tally.clean += count
       :repaired(_, _) => tally.repaired += count

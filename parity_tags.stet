@@ -60,6 +60,10 @@ pub type Code {
     every value in 0..256 { @byte_checks[byte][value] < @verdicts.size }
   }
   claim every check in @tag_checks { check < @verdicts.size }
+  // The matrix depends only on the widths.
+  claim Matrix.new(@shape) returns _
+    and Matrix.new(@shape).stored_columns == @stored_columns
+    and Matrix.new(@shape).tag_columns == @tag_columns
   // The tables say just what the matrix does.
   claim every row in 0..@shape.check_bits { @stored_columns[@shape.data_bits + row] == 1 << row }
   claim multiplies_bytes(@byte_checks, @stored_columns[..@shape.data_bits])

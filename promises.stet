@@ -47,3 +47,22 @@ pub proof fn a_flip_adds_its_column(code: Code, word: Word, tag: Int, bit: Int) 
       == u16(1) << (bit - code.shape.data_bits)
   }
 }
+
+// Any word gets the same kind of reading as one that has just its syndrome, with no data or tag.
+pub proof fn the_syndrome_decides(code: Code, word: Word, tag: Int) {
+  require code.fits(word), 0 <= tag < code.tag_count()
+
+  spec bare = Word { data: 0, check: code.matrix_syndrome(word, tag) }
+  claim code.fits(bare)
+  claim match code.decode(word, tag) {
+    :clean(_) => code.decode(bare, 0) is :clean(_)
+    :repaired(_, _) => code.decode(bare, 0) is :repaired(_, _)
+    :wrong_tag(_) => code.decode(bare, 0) is :wrong_tag(_)
+    :uncorrectable => code.decode(bare, 0) is :uncorrectable
+  }
+
+  matrix.product_of_zero(code.stored_columns[..code.shape.data_bits])
+  matrix.product_of_zero(code.tag_columns)
+  prove code.syndrome(word, tag) == bare.check
+  prove code.syndrome(bare, 0) == bare.check
+}
