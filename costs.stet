@@ -5,7 +5,7 @@
 
 pub module
 
-part exact, proofs/counting
+part exact, proofs/counting, proofs/stale_reads
 
 import unicode
 import ./matrix { product }
@@ -31,17 +31,14 @@ pub fn tally_flips(code: Code, flips: Size) -> Tally {
 // Tallies reads with every wrong tag, over every way to flip exactly `flips` of a word's bits. Each
 // `clean` or `repaired` has given data to a stale handle.
 pub fn tally_stale_reads(code: Code, flips: Size) -> Tally {
-  with_right_tag = count_syndromes(code, flips)
-  var with_any_tag = copy with_right_tag
-  for column in code.tag_columns {
-    with_any_tag = List.filled_by(
-      with_any_tag.size,
-      syndrome => with_any_tag[syndrome] + with_any_tag[syndrome ^ Int(column)],
-    )
-  }
+  claim tallies_stale_reads(result, code, flips)
 
+  with_right_tag = count_syndromes(code, flips)
+  with_any_tag = spread_over_tags(code, with_right_tag)
   with_wrong_tag = List.filled_by(with_any_tag.size, at => with_any_tag[at] - with_right_tag[at])
-  tally_syndromes(code, with_wrong_tag)
+  tally = tally_syndromes(code, with_wrong_tag)
+  proof stale_reads_are_tallied(code, flips, with_right_tag, with_wrong_tag, tally)
+  tally
 }
 
 // How one tag width copes with some number of flips, in reads with the right tag.
@@ -218,6 +215,24 @@ fn add_shifted(edit totals: [i128], counts: [i128], column: u16) {
 
     totals[syndrome ^ Int(column)] += count
   }
+}
+
+// Turns the counts for reads with the right tag into those for reads with every tag.
+fn spread_over_tags(code: Code, counts: [i128]) -> List<i128> {
+  proved require counts.size == 1 << code.shape.check_bits and are_within(counts, 1 << 80)
+  claim counts_with_tags(result, code, counts, code.tag_count())
+
+  var totals = copy counts
+  proof matrix.product_of_zero(code.tag_columns)
+  for seen, column in code.tag_columns {
+    invariant counts_with_tags(totals, code, counts, 1 << seen)
+
+    proof one_more_tag_column(code, counts, seen, totals)
+    totals =
+      List.filled_by(totals.size, syndrome => totals[syndrome] + totals[syndrome ^ Int(column)])
+  }
+
+  totals
 }
 
 // Asks the real decoder about each syndrome. With no data and no tag, it's the word's check bits.

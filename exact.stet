@@ -49,6 +49,40 @@ pub spec fn tallies_flips(tally: Tally, code: Code, flips: Size) -> Bool {
   }
 }
 
+// The same count over all of a word's bits, added up for each tag below `end` but the owner's.
+pub spec fn count_stale_reads(
+  code: Code,
+  word: Word,
+  owner: Int,
+  flips: Int,
+  end: Int,
+  kind: Kind,
+) -> Int {
+  require code.fits(word), end <= code.tag_count()
+  decreases end
+
+  if end <= 0 { return 0 }
+  tag = end - 1
+  count_stale_reads(code, word, owner, flips, end - 1, kind)
+    + if tag == owner {
+      0
+    } else {
+      count_reads(code, word, tag, flips, code.stored_bits(), kind)
+    }
+}
+
+// Whether a tally is right for reads with every wrong tag, whatever the word's data and its tag.
+pub spec fn tallies_stale_reads(tally: Tally, code: Code, flips: Size) -> Bool {
+  every data in 0..=code.max_data {
+    every owner in 0..code.tag_count() {
+      every kind: Kind {
+        tally.count(kind)
+          == count_stale_reads(code, code.encode(data, owner), owner, flips, code.tag_count(), kind)
+      }
+    }
+  }
+}
+
 // Whether there's a cost for each width in turn, with what that width has lost against the last.
 pub spec fn charges_each_bit(costs: [TagCost]) -> Bool {
   every at, cost in costs {
