@@ -2,8 +2,13 @@
 //
 // The counts are exact, and aren't sampled. They hold for any data and any owner's tag, because a
 // syndrome depends only on the faults. They are i128s, since 80 bits can flip in 2^80 ways.
+//
+// So one syndrome's count is at most 2^80, or 2^95 with every tag, and 2^16 of those add up to at
+// most 2^111. That's loose, but it leaves room to total a tally and multiply by 10,000.
 
 pub module
+
+must only panic explicitly
 
 part exact, proofs/counting, proofs/stale_reads
 
@@ -15,12 +20,22 @@ import ./shape { is_possible }
 // How many cases get each kind of reading.
 pub data Tally { clean: i128 = 0, repaired: i128 = 0, wrong_tag: i128 = 0, uncorrectable: i128 = 0 }
 
-pub fn Tally.total(self) -> i128 { @clean + @repaired + @wrong_tag + @uncorrectable }
+pub fn Tally.total(self) -> i128 {
+  // Four such counts can't overflow. Only a tally that's made by hand could have a larger one.
+  require is_summable(@clean),
+    is_summable(@repaired),
+    is_summable(@wrong_tag),
+    is_summable(@uncorrectable)
+
+  @clean + @repaired + @wrong_tag + @uncorrectable
+}
+
+fn is_summable(count: i128) -> Bool { -(1 << 125) <= count < 1 << 125 }
 
 // Tallies reads with the right tag, over every way to flip exactly `flips` of a word's bits. With
 // two flips or more, each `clean` or `repaired` has returned wrong data.
 pub fn tally_flips(code: Code, flips: Size) -> Tally {
-  claim tallies_flips(result, code, flips)
+  claim tallies_flips(result, code, flips) and result.is_within(1 << 111)
 
   counts = count_syndromes(code, flips)
   tally = tally_syndromes(code, counts)
@@ -31,10 +46,11 @@ pub fn tally_flips(code: Code, flips: Size) -> Tally {
 // Tallies reads with every wrong tag, over every way to flip exactly `flips` of a word's bits. Each
 // `clean` or `repaired` has given data to a stale handle.
 pub fn tally_stale_reads(code: Code, flips: Size) -> Tally {
-  claim tallies_stale_reads(result, code, flips)
+  claim tallies_stale_reads(result, code, flips) and result.is_within(1 << 111)
 
   with_right_tag = count_syndromes(code, flips)
   with_any_tag = spread_over_tags(code, with_right_tag)
+  proof tag_totals_are_few(with_any_tag, code, with_right_tag, code.tag_count())
   with_wrong_tag = List.filled_by(with_any_tag.size, at => with_any_tag[at] - with_right_tag[at])
   tally = tally_syndromes(code, with_wrong_tag)
   proof stale_reads_are_tallied(code, flips, with_right_tag, with_wrong_tag, tally)
@@ -108,14 +124,26 @@ const legend = """
   """
 
 fn share_without_data(tally: Tally) -> Text {
+  proved require tally.is_within(1 << 111)
+
   percent(tally.wrong_tag + tally.uncorrectable, tally.total())
 }
 
-// It rounds down, so that 100.00% means every case.
 fn percent(part: i128, whole: i128) -> Text {
+  proved require 0 <= part <= whole <= 1 << 113
+
   if whole == 0 { return "-" }
-  hundredths = Int(part * 10_000 / whole)
+  hundredths = hundredths_of_percent(part, whole)
   "{hundredths / 100}.{(hundredths % 100).zero_pad(2)}%"
+}
+
+// It rounds down, so that 100.00% means every case.
+fn hundredths_of_percent(part: i128, whole: i128) -> Int {
+  proved require 0 <= part <= whole <= 1 << 113 and whole > 0
+  claim result * whole <= part * 10_000 < (result + 1) * whole
+  claim 0 <= result <= 10_000 and (result == 10_000) == (part == whole)
+
+  Int(part * 10_000 / whole)
 }
 
 fn every_width(data_bits: Int, check_bits: Int) -> List<Code> fails Refusal {
@@ -143,6 +171,7 @@ fn costs_of(codes: [Code], flips: Size) -> List<TagCost> {
   proved require are_widenings(codes)
   claim result.size == codes.size and charges_each_bit(result)
   claim every at, cost in result { tallies_flips(cost.tally, codes[at], flips) }
+  claim every cost in result { cost.tally.is_within(1 << 111) }
 
   // The stored bits have the same columns at every tag width, so one count serves for all.
   counts = count_syndromes(codes[0], flips)
@@ -150,6 +179,7 @@ fn costs_of(codes: [Code], flips: Size) -> List<TagCost> {
   for at, code in codes {
     invariant costs.size == at and charges_each_bit(costs)
     invariant every done, cost in costs { tallies_flips(cost.tally, codes[done], flips) }
+    invariant every cost in costs { cost.tally.is_within(1 << 111) }
 
     tally = tally_syndromes(code, counts)
     proof flips_are_tallied(code, flips, counts, tally)
@@ -168,6 +198,7 @@ fn costs_of(codes: [Code], flips: Size) -> List<TagCost> {
 // For each syndrome, counts the sets of exactly `flips` stored bits that would cause it.
 fn count_syndromes(code: Code, flips: Size) -> List<i128> {
   claim counts_ways(result, code, code.stored_bits(), flips)
+  claim are_within(result, 1 << 80) by { ways_are_few(result, code, code.stored_bits(), flips) }
 
   zeros = List.filled(1 << code.shape.check_bits, i128(0))
   if flips > code.stored_bits() { return zeros }
@@ -227,6 +258,7 @@ fn spread_over_tags(code: Code, counts: [i128]) -> List<i128> {
   for seen, column in code.tag_columns {
     invariant counts_with_tags(totals, code, counts, 1 << seen)
 
+    proof tag_totals_are_few(totals, code, counts, 1 << seen)
     proof one_more_tag_column(code, counts, seen, totals)
     totals =
       List.filled_by(totals.size, syndrome => totals[syndrome] + totals[syndrome ^ Int(column)])
@@ -237,11 +269,13 @@ fn spread_over_tags(code: Code, counts: [i128]) -> List<i128> {
 
 // Asks the real decoder about each syndrome. With no data and no tag, it's the word's check bits.
 fn tally_syndromes(code: Code, counts: [i128]) -> Tally {
-  proved require counts.size == 1 << code.shape.check_bits
+  proved require counts.size == 1 << code.shape.check_bits and are_within(counts, 1 << 95)
+  claim result.is_within(1 << 111)
   claim every kind: Kind { result.count(kind) == weigh(code, kind, counts, counts.size) }
 
   var tally = Tally {}
   for syndrome, count in counts {
+    invariant tally.is_within(syndrome * (1 << 95))
     invariant every kind: Kind { tally.count(kind) == weigh(code, kind, counts, syndrome) }
 
     match code.decode(Word { data: 0, check: u16(syndrome) }, 0) {

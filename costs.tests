@@ -62,6 +62,13 @@ test "the largest tally is exact" {
   expect "{tally_stale_reads(Code.new(64, 16, 15), 40).total()}" == "3522688708565226494117902540"
 }
 
+test "a tally that's made by hand can be totaled too" {
+  most: i128 = (1 << 125) - 1
+  tally = Tally { clean: most, repaired: most, wrong_tag: most, uncorrectable: most }
+  expect tally.total() == 4 * most
+  expect Tally { clean: 1, wrong_tag: -3 }.total() == -2
+}
+
 test "there's no way to flip more bits than a word has" {
   code = Code.new(4, 4, 1)
   expect tally_flips(code, 8).total() == 1
@@ -103,6 +110,7 @@ test "as few double flips are blamed on the tag as odd columns allow" {
 
 expect percent(1, 1) == "100.00%" and percent(99_999, 100_000) == "99.99%"
 expect percent(1, 99) == "1.01%" and percent(0, 0) == "-"
+expect percent((1 << 113) - 1, 1 << 113) == "99.99%"
 expect report(64, 6) fails :too_few_check_bits
 
 // This is the extended Hamming code. Each of its 7 even syndromes comes from 4 pairs of bits and

@@ -23,6 +23,13 @@ pub spec fn Tally.count(self, kind: Kind) -> Int {
   }
 }
 
+pub spec fn Tally.is_within(self, limit: Int) -> Bool {
+  0 <= @clean <= limit
+    and 0 <= @repaired <= limit
+    and 0 <= @wrong_tag <= limit
+    and 0 <= @uncorrectable <= limit
+}
+
 // Counts the ways to flip exactly `flips` of the bits below `end` that give this kind of reading.
 pub spec fn count_reads(code: Code, word: Word, tag: Int, flips: Int, end: Int, kind: Kind) -> Int {
   require code.fits(word), 0 <= tag < code.tag_count(), end <= code.stored_bits()

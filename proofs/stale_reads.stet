@@ -48,6 +48,23 @@ proof fn tags_double(columns: [u16], counts: [i128], syndrome: u16, at: Int, mor
   }
 }
 
+proof fn with_tags_is_bounded(columns: [u16], counts: [i128], syndrome: u16, tags: Int) {
+  require 0 < tags <= 1 << 16, are_within(counts, 1 << 80)
+  claim count_at(counts, syndrome) <= with_tags(columns, counts, syndrome, tags) <= tags * (1 << 80)
+  decreases tags
+
+  matrix.product_of_zero(columns)
+  if tags > 1 { with_tags_is_bounded(columns, counts, syndrome, tags - 1) }
+}
+
+proof fn tag_totals_are_few(totals: [i128], code: Code, counts: [i128], tags: Int) {
+  require 0 < tags <= 1 << 15, counts_with_tags(totals, code, counts, tags)
+  require counts.size == totals.size, are_within(counts, 1 << 80)
+  claim every at, total in totals { 0 <= counts[at] <= total <= 1 << 95 } by {
+    with_tags_is_bounded(code.tag_columns, counts, u16(at), tags)
+  }
+}
+
 proof fn one_more_tag_column(code: Code, counts: [i128], seen: Int, totals: [i128]) {
   require 0 <= seen < code.tag_columns.size, counts_with_tags(totals, code, counts, 1 << seen)
 
