@@ -32,6 +32,43 @@ pub proof fn a_wrong_tag_is_caught(code: Code, data: u64, owner: Int, tag: Int) 
   prove code.syndrome(code.encode(data, owner), tag) == code.tag_checks[owner ^ tag]
 }
 
+// However damaged a word is, a reading tells a story that would have left exactly that word.
+pub proof fn a_reading_is_never_made_up(code: Code, word: Word, tag: Int) {
+  require code.fits(word), 0 <= tag < code.tag_count()
+  claim match code.decode(word, tag) {
+    :clean(data) => word == code.encode(data, tag)
+    :repaired(data, bit) => code.flip(word, bit) == code.encode(data, tag)
+    :wrong_tag(owner) => owner != tag and word == code.encode(word.data, owner)
+    :uncorrectable => true
+  }
+
+  prove code.bears_out(code.decode(word, tag), word, tag)
+
+  if code.decode(word, tag) is :repaired(data, bit) {
+    spec repaired = code.flip(word, bit)
+    a_flip_adds_its_column(code, word, tag, bit)
+    prove code.matrix_syndrome(repaired, tag) == 0
+    prove repaired.data == data and repaired.check == code.matrix_check(data, tag)
+  }
+}
+
+// A flip can hide a wrong tag only by looking like another flip. The read is never clean, and it
+// never blames some third tag.
+pub proof fn a_stale_read_sees_a_flip(code: Code, data: u64, owner: Int, tag: Int, bit: Int) {
+  require data <= code.max_data, 0 <= owner < code.tag_count(), 0 <= tag < code.tag_count()
+  require 0 <= bit < code.stored_bits()
+
+  spec damaged = code.flip(code.encode(data, owner), bit)
+  claim code.decode(damaged, tag) is :repaired(_, _) | :uncorrectable
+
+  // Otherwise the damaged word would be some tag's own, and its owner couldn't have repaired it.
+  one_flip_is_repaired(code, data, owner, bit)
+  a_reading_is_never_made_up(code, damaged, tag)
+  spec blamed = if code.decode(damaged, tag) is :wrong_tag(other) { other } else { tag }
+  an_undamaged_word_is_clean(code, damaged.data, owner)
+  if blamed != owner { a_wrong_tag_is_caught(code, damaged.data, blamed, owner) }
+}
+
 // Flipping a bit changes the syndrome by that bit's column.
 pub proof fn a_flip_adds_its_column(code: Code, word: Word, tag: Int, bit: Int) {
   require 0 <= tag < code.tag_count(), 0 <= bit < code.stored_bits()
