@@ -22,3 +22,11 @@ test "widths that are out of range are refused" {
   expect Shape.new(64, each(below, 0, 17, Int.max_value()), 0) fails :check_bits_out_of_range
   expect Shape.new(64, 8, below) fails :negative_tag_bits
 }
+
+test "each refusal says what's wrong" {
+  expect "{Refusal.data_bits_out_of_range}" == "a word needs 1 to 64 data bits"
+  expect "{Refusal.check_bits_out_of_range}" == "a word needs 1 to 16 check bits"
+  expect "{Refusal.negative_tag_bits}" == "a tag can't have a negative width"
+  expect "{Refusal.too_few_check_bits}"
+    == "there are too few check bits to repair a flip, even with no tag"
+}
