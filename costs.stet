@@ -178,8 +178,6 @@ fn costs_of(codes: [Code], flips: Size) -> List<TagCost> {
   var costs = List<TagCost>()
   for at, code in codes {
     invariant costs.size == at and charges_each_bit(costs)
-    invariant every done, cost in costs { tallies_flips(cost.tally, codes[done], flips) }
-    invariant every cost in costs { cost.tally.is_within(1 << 111) }
 
     tally = tally_syndromes(code, counts)
     proof flips_are_tallied(code, flips, counts, tally)
@@ -207,19 +205,15 @@ fn count_syndromes(code: Code, flips: Size) -> List<i128> {
   var counts = List.filled(flips + 1, zeros)
   counts[0][0] = 1
   for seen, column in code.stored_columns {
-    invariant counts.size == flips + 1
     invariant every n, row in counts { counts_ways(row, code, seen, n) }
 
     // The largest sets go first, so that none takes this column twice.
     for n in reverse 1..min(flips, seen + 1) + 1 {
-      invariant counts.size == flips + 1
       invariant every m, row in counts {
         counts_ways(row, code, if m == 0 or m >= n { seen + 1 } else { seen }, m)
       }
 
       spec before = counts[n]
-      proof ways_are_few(before, code, seen, n)
-      proof ways_are_few(counts[n - 1], code, seen, n - 1)
       add_shifted(edit counts[n], counts[n - 1], column)
       proof one_more_column(code, seen, n, before, counts[n - 1], counts[n])
     }

@@ -32,7 +32,6 @@ pub proof fn no_matrix_has_refused_widths(
   // A tag with as many bits as there are rows is already too wide.
   spec tag_bits = min(tag_columns.size, check_bits)
   if tells_faults_apart(check_bits, stored_columns, tag_columns) {
-    prove 1 << tag_bits <= 1 << tag_columns.size
     faults_need_syndromes(check_bits, stored_columns, tag_columns, tag_bits)
   }
 }
@@ -40,20 +39,6 @@ pub proof fn no_matrix_has_refused_widths(
 // The condition isn't one that nothing could meet: the matrix of every code meets it.
 pub proof fn every_code_tells_faults_apart(code: Code) {
   claim tells_faults_apart(code.shape.check_bits, code.stored_columns, code.tag_columns)
-
-  prove every at, column in code.tag_columns { column < 1 << code.shape.check_bits } by {
-    matrix.product_of_one_bit(code.tag_columns, at)
-    prove 1 << at < code.tag_checks.size
-    prove column == code.tag_checks[1 << at]
-  }
-
-  prove every difference: u64 {
-    if 0 < difference < 1 << code.tag_columns.size {
-      means(code.verdicts, product(code.tag_columns, difference), :tag_differs(u16(difference)))
-    }
-  } by {
-    prove product(code.tag_columns, difference) == code.tag_checks[Int(difference)]
-  }
 }
 
 // The flips and the tags all have different syndromes, so there can't be more of them than that.

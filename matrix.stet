@@ -83,7 +83,6 @@ fn even_basis(check_bits: CheckBits) -> List<u16> {
   var hamming_words = List<u16>(), row_pairs = List<u16>()
   for row in reverse 1..check_bits {
     invariant every column in hamming_words { column < 1 << check_bits }
-    invariant every column in row_pairs { column < 1 << check_bits }
 
     var column = u16(1) << row
     if row.is_power_of_two() {
@@ -151,11 +150,6 @@ fn Tree.occupy(edit self, leaf: Size) {
 
   var node = @loads.size / 2 + leaf
   while node > 0 {
-    invariant node < @loads.size and @loads.size == old @loads.size
-    invariant every at, load in @loads {
-      load <= (old @loads)[at] + if at > node { 1 } else { 0 }
-    }
-
     decreases node
 
     @loads[node] += 1
@@ -174,7 +168,6 @@ fn Tree.emptiest_leaves(self) -> List<Int> {
   for depth in 0..leaf_count.trailing_zeros() {
     invariant every node in nodes { 1 << depth <= node < 2 << depth }
 
-    prove 2 << depth <= leaf_count
     var children = List<Int>()
     for node in nodes {
       invariant every child in children { 2 << depth <= child < 4 << depth }

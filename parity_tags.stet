@@ -129,7 +129,6 @@ pub fn Code.new(data_bits: Int, check_bits: Int, tag_bits: Int) -> Code fails Re
   verdicts = tabulate_verdicts(check_bits, stored_columns, tag_checks)
   byte_checks = tabulate_bytes(stored_columns[..data_bits])
   proof byte_checks_fit(byte_checks, stored_columns[..data_bits], check_bits)
-  proof matrix.product_of_zero(tag_columns)
 
   // allow(slow-guard): it's one pass over the verdicts here, and saves a test in every repair.
   Code {
@@ -150,8 +149,6 @@ fn tabulate_bytes(data_columns: [u16]) -> [[u16; 256]; 8] {
   columns = List.filled_by(64, bit => if bit < data_columns.size { data_columns[bit] } else { 0 })
   var tables = [[u16(0); 256]; 8]
   for byte in 0..8 {
-    invariant every done in 0..byte { multiplies_byte(tables[done], done, data_columns) }
-
     tables[byte].copy_from(span(columns[8 * byte..8 * byte + 8]))
     prove every value in 0..256 {
       tables[byte][value] == product(data_columns, u64(value) <<% (8 * byte))
@@ -174,21 +171,8 @@ fn tabulate_verdicts(
   claim names_only_faults(result, stored_columns, tag_checks)
 
   var verdicts = List.filled(1 << check_bits, Verdict.uncorrectable)
-  for bit, column in stored_columns {
-    invariant every done in 0..bit { means(verdicts, stored_columns[done], :flipped(u8(done))) }
-    invariant names_only_faults(verdicts, stored_columns, tag_checks)
-
-    assign(edit verdicts, column, :flipped(u8(bit)))
-  }
-
+  for bit, column in stored_columns { assign(edit verdicts, column, :flipped(u8(bit))) }
   for difference in 1..tag_checks.size {
-    invariant names_every_fault(
-      verdicts,
-      stored_columns,
-      tag_checks[..min(difference, tag_checks.size)],
-    )
-    invariant names_only_faults(verdicts, stored_columns, tag_checks)
-
     assign(edit verdicts, tag_checks[difference], :tag_differs(u16(difference)))
   }
 
@@ -261,6 +245,8 @@ pub fn Code.flip(self, word: Word, bit: Int) -> Word {
   claim (result.data ^ word.data).count_ones() + (result.check ^ word.check).count_ones() == 1
   claim every at in 0..@stored_bits() { (@bit_at(result, at) != @bit_at(word, at)) == (at == bit) }
 
+  proof a_flip_stays_in_range(word.data, @shape.data_bits, bit)
+  proof a_flip_stays_in_range(word.check, @shape.check_bits, bit - @shape.data_bits)
   if bit < @shape.data_bits {
     Word { ..word, data: word.data ^ (u64(1) << bit) }
   } else {

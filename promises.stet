@@ -16,7 +16,6 @@ pub proof fn one_flip_is_repaired(code: Code, data: u64, tag: Int, bit: Int) {
   spec word = code.encode(data, tag)
   spec damaged = code.flip(word, bit)
   prove code.flip(damaged, bit).data == data
-  prove code.matrix_syndrome(word, tag) == 0
   a_flip_adds_its_column(code, word, tag, bit)
   prove code.matrix_syndrome(damaged, tag) == code.stored_columns[bit]
   prove code.syndrome(damaged, tag) == code.stored_columns[bit]
@@ -28,8 +27,13 @@ pub proof fn a_wrong_tag_is_caught(code: Code, data: u64, owner: Int, tag: Int) 
   require tag != owner
   claim code.decode(code.encode(data, owner), tag) == :wrong_tag(owner)
 
-  tags_add_up(code, owner, tag)
-  prove code.syndrome(code.encode(data, owner), tag) == code.tag_checks[owner ^ tag]
+  // The data cancels out, which leaves the syndrome of the tags' difference.
+  spec word = code.encode(data, owner)
+  tags_differ_by_xor(code, word, tag)
+  prove word.check == code.matrix_check(word.data, owner)
+  prove code.matrix_syndrome(word, tag) == code.tag_checks[tag ^ owner]
+  prove tag ^ owner > 0 and tag ^ (tag ^ owner) == owner
+  prove means(code.verdicts, code.syndrome(word, tag), :tag_differs(u16(tag ^ owner)))
 }
 
 // However damaged a word is, a reading tells a story that would have left exactly that word.
@@ -41,8 +45,6 @@ pub proof fn a_reading_is_never_made_up(code: Code, word: Word, tag: Int) {
     :wrong_tag(owner) => owner != tag and word == code.encode(word.data, owner)
     :uncorrectable => true
   }
-
-  prove code.bears_out(code.decode(word, tag), word, tag)
 
   if code.decode(word, tag) is :repaired(data, bit) {
     spec repaired = code.flip(word, bit)
@@ -75,13 +77,24 @@ pub proof fn a_flip_adds_its_column(code: Code, word: Word, tag: Int, bit: Int) 
   claim code.matrix_syndrome(code.flip(word, bit), tag)
     == code.matrix_syndrome(word, tag) ^ code.stored_columns[bit]
 
+  spec damaged = code.flip(word, bit)
+  spec column = code.stored_columns[bit]
   spec data_columns = code.stored_columns[..code.shape.data_bits]
   if bit < code.shape.data_bits {
+    // A data bit changes the check bits that are expected.
     matrix.product_is_linear(data_columns, word.data, u64(1) << bit)
     matrix.product_of_one_bit(data_columns, bit)
+    prove product(data_columns, damaged.data) == product(data_columns, word.data) ^ column
+    prove damaged.check == word.check
+    prove code.matrix_check(damaged.data, tag) == code.matrix_check(word.data, tag) ^ column
   } else {
-    prove code.stored_columns[code.shape.data_bits + (bit - code.shape.data_bits)]
-      == u16(1) << (bit - code.shape.data_bits)
+    // A check bit changes the ones that are found.
+    spec row = bit - code.shape.data_bits
+    prove code.stored_columns[code.shape.data_bits + row] == u16(1) << row
+    prove damaged.data == word.data and damaged.check == word.check ^ column
+    spec expected = code.matrix_check(word.data, tag)
+    prove code.matrix_syndrome(damaged, tag) == (word.check ^ column) ^ expected
+    prove (word.check ^ column) ^ expected == (word.check ^ expected) ^ column by bits
   }
 }
 

@@ -20,12 +20,6 @@ pub proof fn a_wider_tag_just_adds_columns(narrow: Code, wide: Code) {
 pub proof fn the_widths_decide_the_code(a: Code, b: Code) {
   require identical(a.shape, b.shape)
   claim identical(a, b)
-
-  prove a.stored_columns == b.stored_columns and a.tag_columns == b.tag_columns
-  prove every byte in 0..8 { a.byte_checks[byte] == b.byte_checks[byte] }
-  prove a.byte_checks == b.byte_checks
-  prove a.tag_checks == b.tag_checks
-  prove every syndrome, verdict in a.verdicts { b.verdicts[syndrome] == verdict }
 }
 
 pub proof fn a_wider_tag_writes_the_same_word(narrow: Code, wide: Code, data: u64, tag: Int) {

@@ -37,8 +37,6 @@ spec fn are_within(counts: [i128], limit: Int) -> Bool {
 proof fn ways_are_few(counts: [i128], code: Code, end: Int, flips: Int) {
   require 0 <= end <= code.stored_bits(), counts_ways(counts, code, end, flips)
   claim are_within(counts, 1 << 80)
-
-  prove 1 << end <= 1 << 80
 }
 
 // A set of bits either leaves the next column out, or adds it to a set that has one bit fewer.
@@ -60,12 +58,6 @@ proof fn one_more_column(
   }
 
   claim counts_ways(totals, code, seen + 1, flips)
-
-  prove every at, total in totals {
-    total == ways(code.stored_columns, seen + 1, flips, u16(at))
-  } by {
-    prove u16(at ^ Int(column)) == u16(at) ^ column
-  }
 }
 
 // The kind of reading that a syndrome gets.
@@ -139,7 +131,6 @@ proof fn ways_give_reads(code: Code, word: Word, tag: Int, flips: Int, end: Int,
   weighed_ways_recur(code, kind, end, flips, start, syndromes)
   if flips <= 0 {
     parity_tags.the_syndrome_decides(code, word, tag)
-    prove kind_at(code, start) == kind_of(code.decode(word, tag))
   } else if end > 0 {
     parity_tags.a_flip_adds_its_column(code, word, tag, end - 1)
     ways_give_reads(code, word, tag, flips, end - 1, kind)

@@ -12,12 +12,7 @@ pub proof fn product_of_one_bit(columns: [u16], at: Int) {
   require 0 <= at < columns.size, at < 64
   claim product(columns, u64(1) << at) == columns[at]
 
-  if at == 0 {
-    product_of_zero(columns[1..])
-  } else {
-    prove (u64(1) << at) >> 1 == u64(1) << (at - 1) and ((u64(1) << at) & 1) == 0
-    product_of_one_bit(columns[1..], at - 1)
-  }
+  if at == 0 { product_of_zero(columns[1..]) } else { product_of_one_bit(columns[1..], at - 1) }
 }
 
 pub proof fn product_is_linear(columns: [u16], a: u64, b: u64) {
@@ -48,7 +43,6 @@ pub proof fn last_column_doubles(columns: [u16], bits: u64) {
   if last > 0 {
     prove (bits + (u64(1) << last)) >> 1 == (bits >> 1) + (u64(1) << (last - 1))
     prove ((bits + (u64(1) << last)) & 1) == (bits & 1)
-    prove columns[1..][..last - 1] == columns[..last][1..]
     last_column_doubles(columns[1..], bits >> 1)
   }
 }

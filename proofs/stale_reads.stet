@@ -104,7 +104,6 @@ proof fn the_owner_makes_no_difference(
     spec column = columns[width - 1]
     spec low = if owner < half { owner } else { owner - half }
     spec shift = product(columns, u64(low))
-    prove 1 << width == half + half
     tags_double(columns, counts, syndrome, width - 1, half)
     tags_double(columns, counts, moved, width - 1, half)
     the_owner_makes_no_difference(columns, counts, syndrome, width - 1, low)
@@ -204,8 +203,6 @@ proof fn tags_give_reads(
 
   decreases tags
 
-  parity_tags.every_code_tells_faults_apart(code)
-  matrix.product_fits(code.tag_columns, u64(owner), code.shape.check_bits)
   weighed_tags_recur(code, kind, flips, counts, start, tags, counts.size)
   if tags > 0 {
     tags_give_reads(code, data, owner, flips, counts, tags - 1, kind)
@@ -221,13 +218,7 @@ proof fn a_stale_read_starts_at_both_tags(code: Code, data: u64, owner: Int, tag
   claim syndrome == product(code.tag_columns, u64(owner)) ^ product(code.tag_columns, u64(tag))
   claim if tag == owner { syndrome == 0 }
 
-  prove code.encode(data, owner).data == data
-  prove code.encode(data, owner).check == code.matrix_check(data, owner)
   prove syndrome == code.matrix_check(data, owner) ^ code.matrix_check(data, tag)
-  spec of_data = product(code.stored_columns[..code.shape.data_bits], data)
-  spec of_owner = product(code.tag_columns, u64(owner))
-  spec of_tag = product(code.tag_columns, u64(tag))
-  prove (of_data ^ of_owner) ^ (of_data ^ of_tag) == of_owner ^ of_tag by bits
 }
 
 spec fn counts_wrong_tags(stale: [i128], code: Code, counts: [i128]) -> Bool {

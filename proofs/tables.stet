@@ -74,7 +74,9 @@ proof fn bytes_add_up(columns: [u16], data: u64) {
   spec five = four ^ only_byte(data, 4)
   spec six = five ^ only_byte(data, 5)
   spec seven = six ^ only_byte(data, 6)
-  prove seven ^ only_byte(data, 7) == data by bits
+
+  // The eight bytes make up the data, and the product of an xor is the xor of the products.
+  prove seven ^ only_byte(data, 7) == data
   matrix.product_is_linear(columns, only_byte(data, 0), only_byte(data, 1))
   matrix.product_is_linear(columns, two, only_byte(data, 2))
   matrix.product_is_linear(columns, three, only_byte(data, 3))
@@ -88,9 +90,6 @@ proof fn tags_add_up(code: Code, a: Int, b: Int) {
   require 0 <= a < code.tag_checks.size, 0 <= b < code.tag_checks.size
   claim 0 <= a ^ b < code.tag_checks.size
   claim code.tag_checks[a ^ b] == code.tag_checks[a] ^ code.tag_checks[b]
-
-  prove 0 <= a ^ b < code.tag_checks.size
-  prove u64(a ^ b) == u64(a) ^ u64(b)
 
   matrix.product_is_linear(code.tag_columns, u64(a), u64(b))
 }
@@ -118,5 +117,11 @@ proof fn tags_differ_by_xor(code: Code, word: Word, tag: Int) {
     tags_add_up(code, tag, difference)
     prove code.matrix_check(word.data, tag ^ difference)
       == code.matrix_check(word.data, tag) ^ code.tag_checks[difference]
+  }
+}
+
+proof fn a_flip_stays_in_range(bits: u64, width: DataBits, at: Int) {
+  claim if 0 <= at < width and bits < 1 << width { bits ^ (u64(1) << at) < 1 << width } by {
+    cases width
   }
 }
