@@ -15,5 +15,5 @@
 
 ## Other rules that a user would notice
 - A tag of 0 bits is allowed. It gives a plain error-correcting code, whose only tag is 0.
-- The matrix depends only on the widths, and a wider tag just adds columns to it. So a word that was written under a narrower tag reads the same under a wider one.
+- The matrix depends only on the widths, and a wider tag just adds columns to it. So a word that was written under a narrower tag reads the same under a wider one, except that damage which was `uncorrectable` may be blamed on the tag.
 - The report rounds its percentages down, so 100.00% means every case.

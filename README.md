@@ -69,20 +69,33 @@ stale + 1 flip: the share of reads with a wrong tag and a flipped bit that get n
 - Two flips never return data if `data_bits + check_bits <= 2^(check_bits - 1)`. Codes with fewer check bits, such as 64 and 7, keep the promises about one fault, but aren't tuned for more.
 
 ## What's proved, and what's tested
-These are proved, for every code, data and tag:
+### Proved
+For every code that's built, and any data and tag (promises.stet and parity_tags.stet):
 - An undamaged word that's read with its own tag gives back its data.
-- With the right tag, any one flipped bit is repaired, and the read says which bit it was.
+- With the right tag, any one flipped bit is repaired, and the read says which bit it was. `flip` changes the bit at the position that it's given, and no other.
 - With an undamaged word, a wrong tag always gives `wrong_tag`, with the tag that the word was written with.
 - A word holds just its data and its `check_bits` check bits.
-- Widths that are in range are refused exactly when `data_bits + check_bits + 2^tag_bits > 2^check_bits`. The check bits then have too few values to give each flip and each wrong tag a mismatch of its own.
+- `encode` multiplies the data and the tag by `stored_columns` and `tag_columns`, and `decode` answers as those columns say, however damaged the word is. It only names a flip or a tag that would have left exactly that word, and only says `uncorrectable` if there's none.
+- A read with a wrong tag and one flip is either `repaired` or `uncorrectable`.
 - `encode` and `decode` never allocate, and never panic on arguments that fit.
 
-The search for the matrix isn't proved. The proofs rest on a check of its tables, which runs in every `Code.new` and would panic if they were wrong. test/every_shape.stet builds all 7,784 possible codes, to show that it never does.
+About the widths (limit.stet and widening.stet):
+- Widths that are in range are refused exactly when `data_bits + check_bits + 2^tag_bits > 2^check_bits`.
+- No matrix with such widths could do the job. Whatever its columns, some flip or wrong tag would look like a clean read, or like a flip that didn't happen.
+- The widths decide the matrix, and a wider tag just adds columns to it. The same data and tag give the same word under both. The only reading that can change is `uncorrectable`, and it can only become `wrong_tag`.
 
-These are only tested:
+About the costs (costs.stet and exact.stet):
+- `tally_flips`, `tally_stale_reads` and each row of `per_tag_bit` give just the counts that you'd get by really flipping every set of bits and reading the word, for any data and any owner's tag. A row's `lost` is the drop in `uncorrectable` from the row before.
+- No count or percentage overflows, no index is out of range, and a percentage is rounded down. `Tally.total` panics on a tally that you make by hand, if a count is beyond 2^125.
+
+### Checked at run time
+The search for the matrix isn't proved to succeed. Every `Code.new` checks that the matrix gives each flip and each wrong tag a mismatch of its own, and would panic if it didn't. The proofs above start from that check. The search has two more checks of its own, and one counter whose overflow is guarded. test/every_shape.stet builds all 7,784 possible codes, to show that none of those ever fails.
+
+### Only tested
 - Two flips never return data, under the condition above. That's tried for every pair of bits in every such code.
-- The tables agree with the published matrix, by comparison with a plain version that works a bit at a time.
-- The tallies and the report are exact, by comparison with really flipping the bits in small codes. A tag bit only shifts the blame, and blames as few double flips on the tag as any matrix with odd-weight columns could.
+- The text of `report`, including which count goes in which cell. test/plain_report.stet works out each number by really flipping the bits, for 11 widths of data and every number of check bits.
+- A tag bit blames as few double flips on the tag as any matrix with odd-weight columns could. That's tried for five pairs of widths.
+- Which `Refusal` you get, and its message.
 
 ## Speed
 bench/main.stet times a memory of a million words. On one core of an AMD EPYC, a write or a clean read takes 2 to 3 ns, and a repair 3 to 4 ns. With 16 check bits, building a code takes about 1 ms, and the report 0.2 s.

@@ -1,6 +1,8 @@
 // There are only a few thousand codes, so this builds them all. In each, it tries every single flip
 // and every difference of tags, and makes sure that one more tag bit than the widest is refused. It
 // also compares each with the code whose tag is one bit narrower.
+//
+// The search for the matrix isn't proved, so this is all that shows that `Code.new` never panics.
 
 import parity_tags { Code, Word }
 import random
