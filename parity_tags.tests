@@ -90,6 +90,14 @@ test "a tag, a word or a position that doesn't fit is never cut down to size" {
   expect panics(() => { _ = code.flip(word, bit) })
 }
 
+test "a flip refuses a word from a wider code" {
+  // Position 35 is one of this word's data bits, but it's a check bit in the narrower code.
+  word = Code.new(64, 8, 3).encode(1 << 40, 0)
+  narrower = Code.new(32, 7, 3)
+  sim.allow_panics(1)
+  expect panics(() => { _ = narrower.flip(word, 35) })
+}
+
 test "no code can have a matrix in which a tag looks like a flip" {
   code = Code.new(8, 5, 1)
   tag_checks = span([code.stored_columns[each(0, 12)]])
