@@ -241,7 +241,7 @@ pub inline fn Code.decode(self, word: Word, tag: Int) -> Reading {
 // Returns the word with one of its stored bits flipped, as a fault would leave it.
 pub fn Code.flip(self, word: Word, bit: Int) -> Word {
   require 0 <= bit < @stored_bits()
-  claim if @fits(word) { @fits(result) }
+  claim @fits(result)
   claim (result.data ^ word.data).count_ones() + (result.check ^ word.check).count_ones() == 1
   claim every at in 0..@stored_bits() { (@bit_at(result, at) != @bit_at(word, at)) == (at == bit) }
 

@@ -90,6 +90,34 @@ test "a tag, a word or a position that doesn't fit is never cut down to size" {
   expect panics(() => { _ = code.flip(word, bit) })
 }
 
+test "each call panics exactly when one of its arguments doesn't fit" {
+  code = each_code()
+  (data_bits, check_bits) = (code.shape.data_bits, code.shape.check_bits)
+  sim.allow_panics(1000)
+
+  // Each word has just one of the 80 bits that a Word has room for.
+  for at in 0..80 {
+    word = if at < 64 {
+      Word { data: u64(1) << at, check: 0 }
+    } else {
+      Word { data: 0, check: u16(1) << (at - 64) }
+    }
+
+    is_too_wide = data_bits <= at < 64 or at >= 64 + check_bits
+    expect panics(() => { _ = code.encode(word.data, 0) }) == (data_bits <= at < 64)
+    expect panics(() => { _ = code.decode(word, 0) }) == is_too_wide
+    expect panics(() => { _ = code.flip(word, 0) }) == is_too_wide
+  }
+
+  zero = code.encode(0, 0)
+  for n in -1..=256 {
+    is_tag = 0 <= n < 1 << code.shape.tag_bits
+    expect panics(() => { _ = code.encode(0, n) }) != is_tag
+    expect panics(() => { _ = code.decode(zero, n) }) != is_tag
+    expect panics(() => { _ = code.flip(zero, n) }) != (0 <= n < data_bits + check_bits)
+  }
+}
+
 test "a flip refuses a word from a wider code" {
   // Position 35 is one of this word's data bits, but it's a check bit in the narrower code.
   word = Code.new(64, 8, 3).encode(1 << 40, 0)
