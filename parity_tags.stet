@@ -87,7 +87,7 @@ pub spec fn Code.matrix_syndrome(self, word: Word, tag: Int) -> u16 {
 
 // Whether the matrix bears a reading out. It's `uncorrectable` only if no one fault explains it.
 pub spec fn Code.bears_out(self, reading: Reading, word: Word, tag: Int) -> Bool {
-  require 0 <= tag < @tag_count()
+  require @fits(word), 0 <= tag < @tag_count()
 
   syndrome = @matrix_syndrome(word, tag)
   match reading {
@@ -240,7 +240,7 @@ pub inline fn Code.decode(self, word: Word, tag: Int) -> Reading {
 
 // Returns the word with one of its stored bits flipped, as a fault would leave it.
 pub fn Code.flip(self, word: Word, bit: Int) -> Word {
-  require 0 <= bit < @stored_bits()
+  require @fits(word), 0 <= bit < @stored_bits()
   claim @fits(result)
   claim (result.data ^ word.data).count_ones() + (result.check ^ word.check).count_ones() == 1
   claim every at in 0..@stored_bits() { (@bit_at(result, at) != @bit_at(word, at)) == (at == bit) }

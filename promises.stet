@@ -73,7 +73,7 @@ pub proof fn a_stale_read_sees_a_flip(code: Code, data: u64, owner: Int, tag: In
 
 // Flipping a bit changes the syndrome by that bit's column.
 pub proof fn a_flip_adds_its_column(code: Code, word: Word, tag: Int, bit: Int) {
-  require 0 <= tag < code.tag_count(), 0 <= bit < code.stored_bits()
+  require code.fits(word), 0 <= tag < code.tag_count(), 0 <= bit < code.stored_bits()
   claim code.matrix_syndrome(code.flip(word, bit), tag)
     == code.matrix_syndrome(word, tag) ^ code.stored_columns[bit]
 
