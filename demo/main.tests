@@ -19,3 +19,21 @@ test "the demo tells flips from stale handles" {
 
     """
 }
+
+// Returns a memory of one block, a handle whose block was freed, and the block's new owner.
+fn reused_block() -> (Memory, Handle, Handle) {
+  var memory = Memory.new(Code.new(64, 8, 4), 1)
+  stale = memory.allocate(1234) else panic("a new memory has room")
+  expect memory.free(stale) == "done"
+  owner = memory.allocate(5678) else panic("a block was just freed")
+  (memory, stale, owner)
+}
+
+// With bit 7 flipped, the stale handle's tag looks like a flip of bit 59.
+test "a stale handle can't take a damaged block from its owner" {
+  (start, stale, owner) = reused_block()
+  var memory = start
+  memory.strike(owner.address, 7)
+  _ = each(memory.load(stale), memory.free(stale))
+  expect memory.load(owner) == "5678, after repairing bit 7"
+}
