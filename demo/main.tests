@@ -37,3 +37,26 @@ test "a stale handle can't take a damaged block from its owner" {
   _ = each(memory.load(stale), memory.free(stale))
   expect memory.load(owner) == "5678, after repairing bit 7"
 }
+
+test "with one flip at most, no stale handle changes the memory" {
+  // The block goes through every tag, and is then either in use or free.
+  var memory = Memory.new(Code.new(64, 8, 4), 1), stale_handles = List<Handle>()
+  for _ in 0..each(1..16) {
+    handle = memory.allocate(1234) else panic("the block is free")
+    expect memory.free(handle) == "done"
+    stale_handles.push(handle)
+  }
+
+  if each(false, true) { _ = memory.allocate(5678) }
+  for bit in -1..72 {
+    var damaged = copy memory
+    if bit >= 0 { damaged.strike(0, bit) }
+    (words, free_blocks) = (copy damaged.words, copy damaged.free_blocks)
+    for handle in stale_handles {
+      _ = damaged.load(handle)
+      expect damaged.words == words and damaged.free_blocks == free_blocks
+      expect damaged.free(handle) != "done"
+      expect damaged.words == words and damaged.free_blocks == free_blocks
+    }
+  }
+}
