@@ -3,6 +3,7 @@
 ## Open questions about the spec
 - **How wide is a word?** The spec doesn't say. A word has 1 to 64 data bits, as a u64 does, and 1 to 16 check bits, since the table has an entry for each value of the check bits.
 - **What if the tag is wrong and a bit has flipped too?** "Undamaged data" is taken to include the check bits. The spec promises nothing beyond that, and the two can look like one flip or like none. Such a read may return data, and the report counts how often.
+- **May a `repaired` read change the memory?** It may have come from a stale handle, so in the demo it doesn't. The price is that a flip stays until a second one makes the word unreadable, and that a block with a flip is set aside, and never freed. Writing back and freeing would avoid both, but a stale handle could then destroy the owner's data.
 - **Which multiple errors count as detected?** Only those that are diagnosed as damage. One that's blamed on the tag returns no data either, but it sends the designer after the wrong bug, so the report counts it as a tag bit's cost.
 
 ## Rules that must always hold
@@ -16,4 +17,5 @@
 ## Other rules that a user would notice
 - A tag of 0 bits is allowed. It gives a plain error-correcting code, whose only tag is 0.
 - The matrix depends only on the widths, and a wider tag just adds columns to it. So a word that was written under a narrower tag reads the same under a wider one, except that damage which was `uncorrectable` may be blamed on the tag.
+- In the demo, with one flip at most, a handle with a wrong tag never changes the memory.
 - The report rounds its percentages down, so 100.00% means every case.

@@ -35,7 +35,7 @@ fn main() {
 | `Code.new(data_bits, check_bits, tag_bits)` | Builds a code for 1 to 64 data bits and 1 to 16 check bits, or fails with a `Refusal`. |
 | `widest_tag(data_bits, check_bits)` | Returns the most tag bits that fit, such as 7 for 64 data bits and 8 check bits. |
 | `code.encode(data, tag)` | Returns the `Word` to store. Tags run from 0 to `code.tag_count() - 1`. |
-| `code.decode(word, tag)` | Returns the data or a diagnosis. To write a repair back, encode the corrected data. |
+| `code.decode(word, tag)` | Returns the data or a diagnosis. |
 | `code.flip(word, bit)` | Injects a fault. Positions count the data bits first, and then the check bits. |
 | `code.stored_columns`, `code.tag_columns` | The parity matrix, with a number for each column. |
 | `costs.report(data_bits, check_bits, max_flips = 4)` | Returns the table below. |
@@ -44,7 +44,11 @@ fn main() {
 
 A tag, data, a word or a position that doesn't fit the code panics, and is never cut down to size. `code.fits(word)` tests a word first.
 
-demo/main.stet is a small memory that catches a use after a free, and a double free. Build it with `stet build demo/main.stet -o tmp/demo`, and run tmp/demo.
+Two things can let a stale handle through:
+- **A flipped bit.** A wrong tag and a flip together can read as `repaired`, with wrong data, but never as `clean`. So `repaired` doesn't show that the reader owns the word. If you write that repair back, by encoding the corrected data, or free the block, the real owner loses data that it could have repaired. With one flip, that can't happen where the last column below is 100.00%.
+- **A tag that's used again.** There are only `code.tag_count()` tags, so an old handle is right again once its tag comes back.
+
+demo/main.stet is a small memory that catches a use after a free, and a double free. Only a clean read lets a handle change its block. Build it with `stet build demo/main.stet -o tmp/demo`, and run tmp/demo.
 
 ## What a tag bit costs
 ```text

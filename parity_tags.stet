@@ -220,8 +220,9 @@ pub inline fn Code.encode(self, data: u64, tag: Int) -> Word {
   Word { data, check: @data_check(data) ^ @tag_checks[tag] }
 }
 
-// Reads a word with the tag that the reader expects it to have. A repair isn't written back: to do
-// that, encode the corrected data.
+// Reads a word with the tag that the reader expects it to have. A repair isn't written back. To do
+// that, encode the corrected data, but only if the tag is known to be right: a stale handle can get
+// `repaired` from a word with a flipped bit, and writing that back would destroy the owner's data.
 pub inline fn Code.decode(self, word: Word, tag: Int) -> Reading {
   require @fits(word), 0 <= tag < @tag_count()
   claim @bears_out(result, word, tag)

@@ -1,5 +1,8 @@
 // A simulated memory that catches the use of freed blocks. Each block is one word of 64 data bits
 // and 8 check bits, and only a handle knows its tag.
+//
+// A stale handle can get `repaired` from a word that has a flipped bit, but never `clean`. So only
+// a clean read lets a handle change its block.
 
 import parity_tags { Code, Word }
 import parity_tags/costs
@@ -22,7 +25,8 @@ fn Memory.allocate(edit self, value: u64) -> Handle? {
 // Moves the block on to the next tag. After `tag_count` frees, an old handle's tag is right again.
 fn Memory.free(edit self, handle: Handle) -> Text {
   match @code.decode(@words[handle.address], handle.tag) {
-    :clean(_) | :repaired(_, _) => {}
+    :clean(_) => {}
+    :repaired(_, _) => return "set aside, since a bit has flipped"
     :wrong_tag(_) | :uncorrectable => return "refused"
   }
 
@@ -32,14 +36,10 @@ fn Memory.free(edit self, handle: Handle) -> Text {
   "done"
 }
 
-fn Memory.load(edit self, handle: Handle) -> Text {
+fn Memory.load(self, handle: Handle) -> Text {
   match @code.decode(@words[handle.address], handle.tag) {
     :clean(value) => "{value}"
-    :repaired(value, bit) => {
-      // This is written back, so that a later flip isn't a second one.
-      @words[handle.address] = @code.encode(value, handle.tag)
-      "{value}, after repairing bit {bit}"
-    }
+    :repaired(value, bit) => "{value}, after repairing bit {bit}"
     :wrong_tag(owner) => "stale handle (it has tag {handle.tag}, and the word has tag {owner})"
     :uncorrectable => "damaged beyond repair"
   }
@@ -53,10 +53,6 @@ fn main() {
   var memory = Memory.new(Code.new(data_bits: 64, check_bits: 8, tag_bits: 4), 16)
   first = memory.allocate(1234) else panic("a new memory has room")
   Console.print("A plain read:      {memory.load(first)}")
-
-  memory.strike(first.address, 17)
-  Console.print("After one flip:    {memory.load(first)}")
-
   Console.print("A free:            {memory.free(first)}")
   Console.print("A second free:     {memory.free(first)}")
   Console.print("After the free:    {memory.load(first)}")
@@ -66,6 +62,9 @@ fn main() {
   Console.print("For its new owner: {memory.load(second)}")
 
   memory.strike(second.address, 3)
+  Console.print("After one flip:    {memory.load(second)}")
+  Console.print("A free after that: {memory.free(second)}")
+
   memory.strike(second.address, 40)
   Console.print("After two flips:   {memory.load(second)}")
 
