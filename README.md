@@ -67,6 +67,7 @@ cost: how many more of them this tag bit causes to be blamed on the tag.
 stale + 1 flip: the share of reads with a wrong tag and a flipped bit that get no data.
 ```
 
+- These are the costs in the matrix that this package builds, and not the least that any matrix could have.
 - A tag bit costs diagnoses, and not data. With the right tag, the errors that it takes from `uncorrectable` become `wrong_tag`, and no more of them return wrong data.
 - A wrong tag and a flip together are two faults, and may be taken for one flip. That's the last column.
 - Spare check bits make tag bits cheap. With 64 data bits and 16 check bits, the first 8 tag bits cost nothing in double or triple flips.
@@ -98,7 +99,7 @@ The search for the matrix isn't proved to succeed. Every `Code.new` checks that 
 ### Only tested
 - Two flips never return data, under the condition above. That's tried for every pair of bits in every such code.
 - The text of `report`, including which count goes in which cell. test/plain_report.stet works out each number by really flipping the bits, for 11 widths of data and every number of check bits.
-- A tag bit blames as few double flips on the tag as any matrix with odd-weight columns could. That's tried for five pairs of widths.
+- Under that condition, no matrix whose stored columns have odd weight and whose tag columns have even weight blames fewer double flips on the tag. That's tried in every such code. Other kinds of matrix can blame fewer.
 - Which `Refusal` you get, and its message.
 
 ## Speed

@@ -92,15 +92,15 @@ test "each row is its own code's tally, and a tag bit only shifts the blame" {
   }
 }
 
-// A tag splits the odd syndromes into groups, and two columns in one group look like a wrong tag.
-// No matrix with odd columns has fewer such pairs than one that deals them out evenly.
+// A tag with even columns splits the odd syndromes into groups, and two columns in one group look
+// like a wrong tag. Dealing the stored bits' columns out evenly makes the fewest such pairs.
 fn fewest_pairs(columns: Int, groups: Int) -> Int {
   var pairs = 0
   for column in 0..columns { pairs += column / groups }
   pairs
 }
 
-test "as few double flips are blamed on the tag as odd columns allow" {
+test "as few double flips are blamed on the tag as its even columns allow" {
   (data_bits, check_bits) = each((64, 8), (32, 7), (16, 6), (5, 9), (64, 11))
   for cost in per_tag_bit(data_bits, check_bits, 2) {
     groups = 1 << (check_bits - 1 - cost.tag_bits)

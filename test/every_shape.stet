@@ -31,12 +31,20 @@ fn check_code(code: Code, data: u64, owner: Int) {
 }
 
 fn check_double_flips(code: Code, word: Word, owner: Int) {
+  // The tag splits the odd syndromes into groups, and two columns in one group look like a wrong
+  // tag. Dealing the columns out evenly makes the fewest such pairs.
+  groups = 1 << (code.shape.check_bits - 1 - code.shape.tag_bits)
+  var blamed = 0, fewest = 0
   for first in 0..code.stored_bits() {
+    fewest += first / groups
     for second in 0..first {
       reading = code.decode(code.flip(code.flip(word, first), second), owner)
       check(reading is :wrong_tag(_) | :uncorrectable, code, "two flips returned data")
+      if reading is :wrong_tag(_) { blamed += 1 }
     }
   }
+
+  check(blamed == fewest, code, "too many double flips were blamed on the tag")
 }
 
 fn check_widening(narrow: Code, wide: Code, data: u64, owner: Int) {
