@@ -84,9 +84,10 @@ For every code that's built, and any data and tag (promises.stet and parity_tags
 - A read with a wrong tag and one flip is either `repaired` or `uncorrectable`.
 - `encode` and `decode` never allocate, and never panic on arguments that fit.
 
-About the widths (limit.stet and widening.stet):
+About the widths (shape.stet, limit.stet and widening.stet):
 - Widths that are in range are refused exactly when `data_bits + check_bits + 2^tag_bits > 2^check_bits`.
 - No matrix with such widths could do the job. Whatever its columns, some flip or wrong tag would look like a clean read, or like a flip that didn't happen.
+- A `Refusal` names something that's really wrong with the widths, and `tag_too_wide` holds the widest tag that fits. `report` and `per_tag_bit` refuse just the widths that `widest_tag` does.
 - The widths decide the matrix, and a wider tag just adds columns to it. The same data and tag give the same word under both. The only reading that can change is `uncorrectable`, and it can only become `wrong_tag`.
 
 About the costs (costs.stet and exact.stet):
@@ -100,7 +101,7 @@ The search for the matrix isn't proved to succeed. Every `Code.new` checks that 
 - Two flips never return data, under the condition above. That's tried for every pair of bits in every such code.
 - The text of `report`, including which count goes in which cell. test/plain_report.stet works out each number by really flipping the bits, for 11 widths of data and every number of check bits.
 - Under that condition, no matrix whose stored columns have odd weight and whose tag columns have even weight blames fewer double flips on the tag. That's tried in every such code. Other kinds of matrix can blame fewer.
-- Which `Refusal` you get, and its message.
+- The message of each `Refusal`.
 
 ## Speed
 bench/main.stet times a memory of a million words. On one core of an AMD EPYC, a write or a clean read takes 2 to 3 ns, and a repair 3 to 4 ns. With 16 check bits, building a code takes about 1 ms, and the report 0.2 s.

@@ -68,6 +68,7 @@ pub data TagCost {
 // Returns the cost of each tag width, from 0 to the widest, in patterns of exactly `flips` bits.
 pub fn per_tag_bit(data_bits: Int, check_bits: Int, flips: Size) -> List<TagCost> fails Refusal {
   claim succeeds == is_possible(data_bits, check_bits, 0)
+  claim if fails refusal { refusal.is_true_of(data_bits, check_bits, 0) }
   claim if succeeds {
     result.size == widest_tag(data_bits, check_bits) + 1 and charges_each_bit(result)
   }
@@ -96,6 +97,9 @@ pub fn per_tag_bit(data_bits: Int, check_bits: Int, flips: Size) -> List<TagCost
 
 // Returns a table to print, with a row for each tag width, that covers from 2 to `max_flips` flips.
 pub fn report(data_bits: Int, check_bits: Int, max_flips: Size = 4) -> Text fails Refusal {
+  claim succeeds == is_possible(data_bits, check_bits, 0)
+  claim if fails refusal { refusal.is_true_of(data_bits, check_bits, 0) }
+
   codes = every_width(data_bits, check_bits)
   var rows: List<List<Text>> = [["tag bits"]]
   for code in codes { rows.push(["{code.shape.tag_bits}"]) }
@@ -148,6 +152,7 @@ fn hundredths_of_percent(part: i128, whole: i128) -> Int {
 
 fn every_width(data_bits: Int, check_bits: Int) -> List<Code> fails Refusal {
   claim succeeds == is_possible(data_bits, check_bits, 0)
+  claim if fails refusal { refusal.is_true_of(data_bits, check_bits, 0) }
   claim if succeeds {
     result.size == widest_tag(data_bits, check_bits) + 1
       and are_widenings(result)

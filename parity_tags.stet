@@ -105,6 +105,7 @@ pub spec fn Code.bears_out(self, reading: Reading, word: Word, tag: Int) -> Bool
 // Returns the most tag bits that a word with these widths can hide.
 pub fn widest_tag(data_bits: Int, check_bits: Int) -> Int fails Refusal {
   claim succeeds == is_possible(data_bits, check_bits, 0)
+  claim if fails refusal { refusal.is_true_of(data_bits, check_bits, 0) }
   claim if succeeds {
     is_possible(data_bits, check_bits, result)
       and not is_possible(data_bits, check_bits, result + 1)
@@ -117,6 +118,7 @@ pub fn widest_tag(data_bits: Int, check_bits: Int) -> Int fails Refusal {
 // it from any wrong tag. The same widths always give the same matrix.
 pub fn Code.new(data_bits: Int, check_bits: Int, tag_bits: Int) -> Code fails Refusal {
   claim succeeds == is_possible(data_bits, check_bits, tag_bits)
+  claim if fails refusal { refusal.is_true_of(data_bits, check_bits, tag_bits) }
   claim if succeeds {
     result.shape.data_bits == data_bits
       and result.shape.check_bits == check_bits

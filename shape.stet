@@ -46,6 +46,7 @@ pub type Shape {
 
 pub fn Shape.new(data_bits: Int, check_bits: Int, tag_bits: Int) -> Shape fails Refusal {
   claim succeeds == is_possible(data_bits, check_bits, tag_bits)
+  claim if fails refusal { refusal.is_true_of(data_bits, check_bits, tag_bits) }
   claim if succeeds {
     result.data_bits == data_bits
       and result.check_bits == check_bits
@@ -61,6 +62,7 @@ pub fn Shape.new(data_bits: Int, check_bits: Int, tag_bits: Int) -> Shape fails 
 // Returns the most tag bits that a word with these widths can hide.
 pub fn widest_tag(data_bits: Int, check_bits: Int) -> TagBits fails Refusal {
   claim succeeds == is_possible(data_bits, check_bits, 0)
+  claim if fails refusal { refusal.is_true_of(data_bits, check_bits, 0) }
   claim if succeeds {
     is_possible(data_bits, check_bits, result)
       and not is_possible(data_bits, check_bits, result + 1)
@@ -79,4 +81,18 @@ pub spec fn is_possible(data_bits: Int, check_bits: Int, tag_bits: Int) -> Bool 
     and 1 <= check_bits <= 16
     and 0 <= tag_bits <= check_bits
     and data_bits + check_bits + (1 << tag_bits) <= 1 << check_bits
+}
+
+// Whether a refusal names something that's really wrong with these widths.
+pub spec fn Refusal.is_true_of(self, data_bits: Int, check_bits: Int, tag_bits: Int) -> Bool {
+  match self {
+    :data_bits_out_of_range => not (1 <= data_bits <= 64)
+    :check_bits_out_of_range => not (1 <= check_bits <= 16)
+    :negative_tag_bits => tag_bits < 0
+    :too_few_check_bits =>
+      1 <= data_bits <= 64 and 1 <= check_bits <= 16 and not is_possible(data_bits, check_bits, 0)
+    :tag_too_wide(widest) => tag_bits > widest
+      and is_possible(data_bits, check_bits, widest)
+      and not is_possible(data_bits, check_bits, widest + 1)
+  }
 }
