@@ -71,7 +71,7 @@ stale + 1 flip: the share of reads with a wrong tag and a flipped bit that get n
 - A tag bit costs diagnoses, and not data. With the right tag, the errors that it takes from `uncorrectable` become `wrong_tag`, and no more of them return wrong data.
 - A wrong tag and a flip together are two faults, and may be taken for one flip. That's the last column.
 - Spare check bits make tag bits cheap. With 64 data bits and 16 check bits, the first 8 tag bits cost nothing in double or triple flips.
-- Two flips never return data if `data_bits + check_bits <= 2^(check_bits - 1)`. Codes with fewer check bits, such as 64 and 7, keep the promises about one fault, but aren't tuned for more.
+- With the right tag, two flips never return data if `data_bits + check_bits <= 2^(check_bits - 1)`. Codes with fewer check bits, such as 64 and 7, keep the promises about one fault, but aren't tuned for more.
 
 ## What's proved, and what's tested
 ### Proved
@@ -81,6 +81,7 @@ For every code that's built, and any data and tag (promises.stet and parity_tags
 - With an undamaged word, a wrong tag always gives `wrong_tag`, with the tag that the word was written with.
 - A word holds just its data and its `check_bits` check bits.
 - `encode` multiplies the data and the tag by `stored_columns` and `tag_columns`, and `decode` answers as those columns say, however damaged the word is. It only names a flip or a tag that would have left exactly that word, and only says `uncorrectable` if there's none.
+- With the right tag, two flipped bits never return data, if `data_bits + check_bits <= 2^(check_bits - 1)`.
 - A read with a wrong tag and one flip is either `repaired` or `uncorrectable`.
 - `encode` and `decode` never allocate, and never panic on arguments that fit.
 
@@ -98,9 +99,9 @@ About the costs (costs.stet and exact.stet):
 The search for the matrix isn't proved to succeed. Every `Code.new` checks that the matrix gives each flip and each wrong tag a mismatch of its own, and would panic if it didn't. The proofs above start from that check. The search has two more checks of its own, and one counter whose overflow is guarded. test/every_shape.stet builds all 7,784 possible codes, to show that none of those ever fails.
 
 ### Only tested
-- Two flips never return data, under the condition above. That's tried for every pair of bits in every such code.
 - The text of `report`, including which count goes in which cell. test/plain_report.stet works out each number by really flipping the bits, for 11 widths of data and every number of check bits.
-- Under that condition, no matrix whose stored columns have odd weight and whose tag columns have even weight blames fewer double flips on the tag. That's tried in every such code. Other kinds of matrix can blame fewer.
+- If `data_bits + check_bits <= 2^(check_bits - 1)`, no matrix whose stored columns have odd weight and whose tag columns have even weight blames fewer double flips on the tag. That's tried in every such code. Other kinds of matrix can blame fewer.
+- That an argument which doesn't fit panics, and that no stale handle changes the demo's memory.
 - The message of each `Refusal`.
 
 ## Speed

@@ -26,10 +26,15 @@ pub fn Matrix.new(shape: Shape) -> Matrix {
     result.stored_columns[shape.data_bits + row] == 1 << row
   }
 
+  claim if 2 * result.stored_columns.size <= 1 << shape.check_bits {
+    every column in result.stored_columns { is_odd(column) }
+  }
+
   basis = even_basis(shape.check_bits)
   evens = span(basis)
-  prove every at, even in evens { even < 1 << shape.check_bits } by {
+  prove every at, even in evens { even < 1 << shape.check_bits and not is_odd(even) } by {
     product_fits(basis, u64(at), shape.check_bits)
+    product_stays_even(basis, u64(at))
   }
 
   check_columns = List.filled_by(shape.check_bits, row => u16(1) << row)
@@ -49,6 +54,9 @@ pub spec fn product(columns: [u16], bits: u64) -> u16 {
   if columns.is_empty() { return 0 }
   (if (bits & 1) == 1 { columns[0] } else { 0 }) ^ product(columns[1..], bits >> 1)
 }
+
+// Whether a column or a syndrome has odd weight.
+pub spec fn is_odd(column: u16) -> Bool { column.count_ones() % 2 == 1 }
 
 // Returns the xor of every subset of the columns. An index's bits say which columns are in it.
 pub fn span(columns: [u16]) -> List<u16> {
@@ -78,18 +86,19 @@ pub fn span(columns: [u16]) -> List<u16> {
 // those has a weight of two. The columns that join two rows come last.
 fn even_basis(check_bits: CheckBits) -> List<u16> {
   claim result.size == check_bits - 1
-  claim every column in result { column < 1 << check_bits }
+  claim every column in result { column < 1 << check_bits and not is_odd(column) }
 
   var hamming_words = List<u16>(), row_pairs = List<u16>()
   for row in reverse 1..check_bits {
-    invariant every column in hamming_words { column < 1 << check_bits }
+    invariant every column in hamming_words { column < 1 << check_bits and not is_odd(column) }
+    invariant every column in row_pairs { not is_odd(column) }
 
     var column = u16(1) << row
     if row.is_power_of_two() {
       row_pairs.push(column | 1)
     } else {
       for parity_row in [1, 2, 4, 8] {
-        invariant column < 1 << check_bits
+        invariant column < 1 << check_bits and (column & 1) == 0
 
         if (row & parity_row) != 0 { column |= 1 << parity_row }
       }
@@ -112,12 +121,14 @@ fn choose_odd_columns(evens: [u16], check_columns: [u16], count: Size) -> List<u
   spec syndromes = 1 << check_columns.size
   proved require 1 <= check_columns.size <= 16 and count <= 64
   proved require 2 * evens.size == syndromes and every even in evens { even < syndromes }
-  claim result.size == count
+  proved require every even in evens { not is_odd(even) }
+  claim result.size == count and every column in result { is_odd(column) }
 
   var tree = Tree.new(evens.size), columns = List<u16>(), triples = List.filled(2 * evens.size, 0)
   for at in 0..check_columns.size + count {
     invariant tree.loads.size == syndromes and every load in tree.loads { load <= at }
     invariant columns.size == at and every column in columns { column < syndromes }
+    invariant every column in columns { is_odd(column) }
 
     leaf = if at < check_columns.size {
       evens.find(check_columns[at] ^ 1) else panic("the basis spans every even syndrome")
@@ -127,8 +138,13 @@ fn choose_odd_columns(evens: [u16], check_columns: [u16], count: Size) -> List<u
     }
 
     column = evens[leaf] ^ 1
+    proof weights_add_up(evens[leaf], 1)
+    prove is_odd(column) and column < syndromes
     for i, first in columns {
-      for second in columns[..i] { triples[first ^ second ^ column] += 1 }
+      for second in columns[..i] {
+        prove first ^ second < syndromes and first ^ second ^ column < syndromes
+        triples[first ^ second ^ column] += 1
+      }
     }
 
     tree.occupy(leaf)

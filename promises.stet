@@ -71,6 +71,30 @@ pub proof fn a_stale_read_sees_a_flip(code: Code, data: u64, owner: Int, tag: In
   if blamed != owner { a_wrong_tag_is_caught(code, damaged.data, blamed, owner) }
 }
 
+// This is for codes that have an odd syndrome for each stored bit, such as 64 and 8 bits.
+pub proof fn two_flips_return_no_data(code: Code, data: u64, tag: Int, first: Int, second: Int) {
+  require data <= code.max_data, 0 <= tag < code.tag_count()
+  require 0 <= first < code.stored_bits(), 0 <= second < code.stored_bits(), first != second
+  require 2 * code.stored_bits() <= 1 << code.shape.check_bits
+
+  spec word = code.encode(data, tag)
+  spec damaged = code.flip(code.flip(word, first), second)
+  claim code.decode(damaged, tag) is :wrong_tag(_) | :uncorrectable
+
+  // Two different odd columns add up to an even syndrome, which is neither zero nor a column.
+  spec syndrome = code.stored_columns[first] ^ code.stored_columns[second]
+  prove code.matrix_syndrome(word, tag) == 0
+  a_flip_adds_its_column(code, word, tag, first)
+  a_flip_adds_its_column(code, code.flip(word, first), tag, second)
+  prove code.matrix_syndrome(damaged, tag) == syndrome
+  matrix.weights_add_up(code.stored_columns[first], code.stored_columns[second])
+  prove every column in code.stored_columns { matrix.is_odd(column) }
+  prove means(code.verdicts, code.stored_columns[first], :flipped(u8(first)))
+  prove means(code.verdicts, code.stored_columns[second], :flipped(u8(second)))
+  prove code.stored_columns[first] != code.stored_columns[second]
+  prove syndrome != 0 and not matrix.is_odd(syndrome)
+}
+
 // Flipping a bit changes the syndrome by that bit's column.
 pub proof fn a_flip_adds_its_column(code: Code, word: Word, tag: Int, bit: Int) {
   require code.fits(word), 0 <= tag < code.tag_count(), 0 <= bit < code.stored_bits()

@@ -31,6 +31,20 @@ pub proof fn product_fits(columns: [u16], bits: u64, rows: Int) {
   if not columns.is_empty() { product_fits(columns[1..], bits >> 1, rows) }
 }
 
+pub proof fn weights_add_up(a: u16, b: u16) {
+  claim is_odd(a ^ b) == (is_odd(a) != is_odd(b)) by bits
+}
+
+pub proof fn product_stays_even(columns: [u16], bits: u64) {
+  require every column in columns { not is_odd(column) }
+  claim not is_odd(product(columns, bits))
+
+  if not columns.is_empty() {
+    product_stays_even(columns[1..], bits >> 1)
+    weights_add_up(columns[0], product(columns[1..], bits >> 1))
+  }
+}
+
 // The last column adds itself to each product of the others, when its bit is set.
 pub proof fn last_column_doubles(columns: [u16], bits: u64) {
   spec last = columns.size - 1
