@@ -259,6 +259,8 @@ fn spread_over_tags(code: Code, counts: [i128]) -> List<i128> {
 
     proof tag_totals_are_few(totals, code, counts, 1 << seen)
     proof one_more_tag_column(code, counts, seen, totals)
+    proof parity_tags.every_code_tells_faults_apart(code)
+    prove column < totals.size
     totals =
       List.filled_by(totals.size, syndrome => totals[syndrome] + totals[syndrome ^ Int(column)])
   }

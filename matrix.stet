@@ -91,7 +91,6 @@ fn even_basis(check_bits: CheckBits) -> List<u16> {
   var hamming_words = List<u16>(), row_pairs = List<u16>()
   for row in reverse 1..check_bits {
     invariant every column in hamming_words { column < 1 << check_bits and not is_odd(column) }
-    invariant every column in row_pairs { not is_odd(column) }
 
     var column = u16(1) << row
     if row.is_power_of_two() {

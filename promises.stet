@@ -81,17 +81,17 @@ pub proof fn two_flips_return_no_data(code: Code, data: u64, tag: Int, first: In
   spec damaged = code.flip(code.flip(word, first), second)
   claim code.decode(damaged, tag) is :wrong_tag(_) | :uncorrectable
 
-  // Two different odd columns add up to an even syndrome, which is neither zero nor a column.
+  // The syndrome is the xor of the two bits' columns.
   spec syndrome = code.stored_columns[first] ^ code.stored_columns[second]
   prove code.matrix_syndrome(word, tag) == 0
   a_flip_adds_its_column(code, word, tag, first)
   a_flip_adds_its_column(code, code.flip(word, first), tag, second)
   prove code.matrix_syndrome(damaged, tag) == syndrome
+
+  // Two different odd columns add up to an even syndrome, which is neither zero nor a column.
   matrix.weights_add_up(code.stored_columns[first], code.stored_columns[second])
-  prove every column in code.stored_columns { matrix.is_odd(column) }
   prove means(code.verdicts, code.stored_columns[first], :flipped(u8(first)))
   prove means(code.verdicts, code.stored_columns[second], :flipped(u8(second)))
-  prove code.stored_columns[first] != code.stored_columns[second]
   prove syndrome != 0 and not matrix.is_odd(syndrome)
 }
 
