@@ -105,4 +105,4 @@ The search for the matrix isn't proved to succeed. Every `Code.new` checks that 
 - The message of each `Refusal`.
 
 ## Speed
-bench/main.stet times a memory of a million words. On one core of an AMD EPYC, a write or a clean read takes 2 to 3 ns, and a repair 3 to 4 ns. With 16 check bits, building a code takes about 1 ms, and the report 0.2 s.
+bench/main.stet times a memory of a million words. On one core of an AMD EPYC, a write or a clean read takes 2 to 3 ns, and a repair 3 to 4 ns. With 16 check bits, building a code takes about 1 ms, and the report 0.2 s. The report counts afresh for each number of flips, so with `max_flips` at 80 it takes about 20 s.
