@@ -12,7 +12,8 @@ stet add "$package" ecc/parity_tags
 rm -f src/main.tests
 
 cat > src/main.stet <<'END'
-import ecc/parity_tags { Code, Reading }
+import ecc/parity_tags { Code, Reading, Word }
+import ecc/parity_tags/costs
 
 fn read_after_a_flip(code: Code, data: u64, tag: Int, bit: Int) -> Reading {
   require data <= code.max_data, 0 <= tag < code.tag_count(), 0 <= bit < code.stored_bits()
@@ -22,7 +23,38 @@ fn read_after_a_flip(code: Code, data: u64, tag: Int, bit: Int) -> Reading {
   code.decode(code.flip(code.encode(data, tag), bit), tag)
 }
 
-fn main() { Console.print("{read_after_a_flip(Code.new(64, 8, 4), 1234, 5, 17)}") }
+// This cites each of the package's other public lemmas.
+pub proof fn cites_the_rest(code: Code, wide: Code, word: Word, columns: [u16]) {
+  require code.fits(word), code.shape.tag_bits == 4, wide.shape.tag_bits == 7, columns.size == 72
+  require code.shape.data_bits == 64, code.shape.check_bits == 8
+  require wide.shape.data_bits == 64, wide.shape.check_bits == 8
+  claim wide.decode(code.encode(word.data, 5), 5) == :clean(word.data)
+
+  parity_tags.a_wrong_tag_is_caught(code, word.data, 5, 6)
+  parity_tags.a_reading_is_never_made_up(code, word, 5)
+  parity_tags.a_stale_read_sees_a_flip(code, word.data, 5, 6, 17)
+  parity_tags.two_flips_return_no_data(code, word.data, 5, 3, 40)
+  parity_tags.a_flip_adds_its_column(code, word, 5, 17)
+  parity_tags.the_syndrome_decides(code, word, 5)
+  parity_tags.no_matrix_has_refused_widths(64, 8, columns, columns[..8])
+  parity_tags.every_code_tells_faults_apart(code)
+  parity_tags.the_widths_decide_the_code(code, code)
+  parity_tags.a_wider_tag_just_adds_columns(code, wide)
+  parity_tags.a_wider_tag_only_shifts_the_blame(code, wide, word, 5)
+  parity_tags.a_wider_tag_writes_the_same_word(code, wide, word.data, 5)
+  parity_tags.an_undamaged_word_is_clean(wide, word.data, 5)
+}
+
+fn tally_both(code: Code) -> (costs.Tally, costs.Tally) {
+  claim costs.tallies_flips(result.0, code, 2) and costs.tallies_stale_reads(result.1, code, 1)
+
+  (costs.tally_flips(code, 2), costs.tally_stale_reads(code, 1))
+}
+
+fn main() {
+  code = Code.new(64, 8, 4)
+  Console.print("{read_after_a_flip(code, 1234, 5, 17)} {tally_both(code)}")
+}
 END
 
 stet prove --thorough
