@@ -95,6 +95,8 @@ About the costs (costs.stet and exact.stet):
 - `tally_flips`, `tally_stale_reads` and each row of `per_tag_bit` give just the counts that you'd get by really flipping every set of bits and reading the word, for any data and any owner's tag. A row's `lost` is the drop in `uncorrectable` from the row before.
 - No count or percentage overflows, no index is out of range, and a percentage is rounded down. `Tally.total` panics on a tally that you make by hand, if a count is beyond 2^125.
 
+Your own proofs can cite the public lemmas and claims, as the program in test/outside_caller.sh does.
+
 ### Checked at run time
 The search for the matrix isn't proved to succeed. Every `Code.new` checks that the matrix gives each flip and each wrong tag a mismatch of its own, and would panic if it didn't. The proofs above start from that check. The search has two more checks of its own, and one counter whose overflow is guarded. test/every_shape.stet builds all 7,784 possible codes, to show that none of those ever fails.
 

@@ -21,7 +21,22 @@ pub proof fn product_is_linear(columns: [u16], a: u64, b: u64) {
   if not columns.is_empty() {
     prove (a ^ b) >> 1 == (a >> 1) ^ (b >> 1)
     product_is_linear(columns[1..], a >> 1, b >> 1)
+
+    // The package proves without these steps, but test/outside_caller.sh doesn't.
+    spec first_a: u16 = if (a & 1) == 1 { columns[0] } else { 0 }
+    spec first_b: u16 = if (b & 1) == 1 { columns[0] } else { 0 }
+    spec rest_a = product(columns[1..], a >> 1)
+    spec rest_b = product(columns[1..], b >> 1)
+    prove (if ((a ^ b) & 1) == 1 { columns[0] } else { 0 }) == first_a ^ first_b
+    prove product(columns, a ^ b) == (first_a ^ first_b) ^ (rest_a ^ rest_b)
+    prove product(columns, a) == first_a ^ rest_a
+    prove product(columns, b) == first_b ^ rest_b
+    xors_regroup(first_a, first_b, rest_a, rest_b)
   }
+}
+
+proof fn xors_regroup(a: u16, b: u16, c: u16, d: u16) {
+  claim (a ^ b) ^ (c ^ d) == (a ^ c) ^ (b ^ d) by bits
 }
 
 pub proof fn product_fits(columns: [u16], bits: u64, rows: Int) {

@@ -138,6 +138,30 @@ spec fn weigh_tags(
     }
 }
 
+proof fn xor_fits(a: u16, b: u16, rows: Int) {
+  require 0 <= rows <= 16, a < 1 << rows, b < 1 << rows
+  claim a ^ b < 1 << rows
+}
+
+// What the last tag adds to one syndrome's count.
+proof fn one_more_tag(code: Code, flips: Int, counts: [i128], at: u16, start: u16, tags: Int) {
+  require counts_ways(counts, code, code.stored_bits(), flips)
+  require at < counts.size, start < counts.size, 0 < tags <= code.tag_count()
+
+  spec shift = product(code.tag_columns, u64(tags - 1))
+  claim with_tags(code.tag_columns, counts, at ^ start, tags)
+    == with_tags(code.tag_columns, counts, at ^ start, tags - 1)
+      + ways(code.stored_columns, code.stored_bits(), flips, at ^ (start ^ shift))
+
+  parity_tags.every_code_tells_faults_apart(code)
+  matrix.product_fits(code.tag_columns, u64(tags - 1), code.shape.check_bits)
+  spec syndrome = at ^ (start ^ shift)
+  prove (at ^ start) ^ shift == syndrome by bits
+  xor_fits(start, shift, code.shape.check_bits)
+  xor_fits(at, start ^ shift, code.shape.check_bits)
+  prove count_at(counts, syndrome) == ways(code.stored_columns, code.stored_bits(), flips, syndrome)
+}
+
 proof fn weighed_tags_recur(
   code: Code,
   kind: Kind,
@@ -168,13 +192,7 @@ proof fn weighed_tags_recur(
   if until > 0 {
     weighed_tags_recur(code, kind, flips, counts, start, tags, until - 1)
     if tags > 0 {
-      spec shift = product(code.tag_columns, u64(tags - 1))
-      spec syndrome = u16(until - 1) ^ (start ^ shift)
-      parity_tags.every_code_tells_faults_apart(code)
-      matrix.product_fits(code.tag_columns, u64(tags - 1), code.shape.check_bits)
-      prove syndrome < counts.size and (u16(until - 1) ^ start) ^ shift == syndrome
-      prove count_at(counts, syndrome)
-        == ways(code.stored_columns, code.stored_bits(), flips, syndrome)
+      one_more_tag(code, flips, counts, u16(until - 1), start, tags)
     }
   }
 }
