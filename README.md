@@ -103,7 +103,7 @@ The search for the matrix isn't proved to succeed. Every `Code.new` checks that 
 ### Only tested
 - The text of `report`, including which count goes in which cell. test/plain_report.stet works out each number by really flipping the bits, for 11 widths of data and every number of check bits.
 - If `data_bits + check_bits <= 2^(check_bits - 1)`, no matrix whose stored columns have odd weight and whose tag columns have even weight blames fewer double flips on the tag. That's tried in every such code. Other kinds of matrix can blame fewer.
-- That an argument which doesn't fit panics, and that no stale handle changes the demo's memory.
+- That an argument which doesn't fit panics, and that with one flip at most, a wrong tag never changes the demo's memory.
 - The message of each `Refusal`.
 
 ## Speed
