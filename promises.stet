@@ -92,7 +92,7 @@ pub proof fn two_flips_return_no_data(code: Code, data: u64, tag: Int, first: In
   matrix.weights_add_up(code.stored_columns[first], code.stored_columns[second])
   prove means(code.verdicts, code.stored_columns[first], :flipped(u8(first)))
   prove means(code.verdicts, code.stored_columns[second], :flipped(u8(second)))
-  prove syndrome != 0 and not matrix.is_odd(syndrome)
+  prove syndrome != 0 and not matrix.is_odd(syndrome)  // So it's neither clean nor a flip.
 }
 
 // Flipping a bit changes the syndrome by that bit's column.

@@ -31,12 +31,7 @@ pub proof fn product_is_linear(columns: [u16], a: u64, b: u64) {
     prove product(columns, a ^ b) == (first_a ^ first_b) ^ (rest_a ^ rest_b)
     prove product(columns, a) == first_a ^ rest_a
     prove product(columns, b) == first_b ^ rest_b
-    xors_regroup(first_a, first_b, rest_a, rest_b)
   }
-}
-
-proof fn xors_regroup(a: u16, b: u16, c: u16, d: u16) {
-  claim (a ^ b) ^ (c ^ d) == (a ^ c) ^ (b ^ d) by bits
 }
 
 pub proof fn product_fits(columns: [u16], bits: u64, rows: Int) {

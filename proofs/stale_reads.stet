@@ -153,6 +153,7 @@ proof fn one_more_tag(code: Code, flips: Int, counts: [i128], at: u16, start: u1
     == with_tags(code.tag_columns, counts, at ^ start, tags - 1)
       + ways(code.stored_columns, code.stored_bits(), flips, at ^ (start ^ shift))
 
+  // The tag's columns fit in the rows, so the syndrome that it moves to has a count.
   parity_tags.every_code_tells_faults_apart(code)
   matrix.product_fits(code.tag_columns, u64(tags - 1), code.shape.check_bits)
   spec syndrome = at ^ (start ^ shift)

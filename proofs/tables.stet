@@ -107,7 +107,6 @@ proof fn tags_differ_by_xor(code: Code, word: Word, tag: Int) {
     tags_add_up(code, tag, owner)
     prove code.matrix_check(word.data, owner)
       == code.matrix_check(word.data, tag) ^ code.tag_checks[tag ^ owner]
-    xor_moves_over(word.check, code.matrix_check(word.data, tag), code.tag_checks[tag ^ owner])
   }
 
   claim every difference in 0..code.tag_count() {
@@ -115,14 +114,12 @@ proof fn tags_differ_by_xor(code: Code, word: Word, tag: Int) {
       and (word.check == code.matrix_check(word.data, tag ^ difference))
         == (syndrome == code.tag_checks[difference])
   } by {
+    // This is the same step, seen from the difference.
     tags_add_up(code, tag, difference)
     prove code.matrix_check(word.data, tag ^ difference)
       == code.matrix_check(word.data, tag) ^ code.tag_checks[difference]
-    xor_moves_over(word.check, code.matrix_check(word.data, tag), code.tag_checks[difference])
   }
 }
-
-proof fn xor_moves_over(a: u16, b: u16, c: u16) { claim (a == b ^ c) == (a ^ b == c) by bits }
 
 proof fn a_flip_stays_in_range(bits: u64, width: DataBits, at: Int) {
   claim if 0 <= at < width and bits < 1 << width { bits ^ (u64(1) << at) < 1 << width } by {
