@@ -1,0 +1,91 @@
+// A memory of blocks that catches stale handles, and repairs flipped bits safely.
+//
+// In one word, a wrong tag and a flip can look like some other flip. But a block's other words show
+// whose it is, so a repair is only ever written back under the tag that owns the block.
+//
+// A block, an offset, a tag, a bit or data that doesn't fit is the caller's mistake, and panics.
+
+pub module
+
+must only panic explicitly
+
+import ./parity_tags { Code, Word }
+
+pub const max_words_per_block = 512
+pub const max_words = 16_777_216
+
+// Why there's no memory like the one that was asked for.
+pub type Refusal =
+  | no_tag_bits
+  | no_blocks
+  | block_size_out_of_range
+  | too_many_words
+  | one_word_blocks
+
+pub Refusal is Shown {
+  fn text(self) -> Text {
+    match self {
+      :no_tag_bits => "a memory needs a code with at least one tag bit"
+      :no_blocks => "a memory needs at least one block"
+      :block_size_out_of_range => "a block needs 1 to {max_words_per_block} words"
+      :too_many_words => "a memory holds at most {max_words.with_commas()} words"
+      :one_word_blocks =>
+        "a block needs two words, since this code can take a wrong tag and a flip for a repair"
+    }
+  }
+}
+
+pub type Memory {
+  pub readonly code: Code,
+  pub readonly block_count: Size,
+  pub readonly words_per_block: Size,
+  // The blocks' words, one block after another.
+  words: List<Word>,
+}
+
+// Builds a memory in which every word is 0 under tag 0.
+pub fn Memory.new(take code: Code, block_count: Int, words_per_block: Int) -> Memory fails Refusal {
+  if code.shape.tag_bits == 0 { fail :no_tag_bits }
+  if block_count < 1 { fail :no_blocks }
+  if not (1 <= words_per_block <= max_words_per_block) { fail :block_size_out_of_range }
+  if block_count > max_words / words_per_block { fail :too_many_words }
+  if words_per_block == 1 and can_repair_for_a_wrong_tag(code) { fail :one_word_blocks }
+
+  words = List.filled(block_count * words_per_block, code.encode(0, 0))
+  Memory { code, block_count, words_per_block, words }
+}
+
+// Whether a wrong tag and one flip can read as a repair. A reading depends only on the faults, so
+// one word stands for them all.
+fn can_repair_for_a_wrong_tag(code: Code) -> Bool {
+  for bit in 0..code.stored_bits() {
+    flipped = code.flip(code.encode(0, 0), bit)
+    for tag in 1..code.tag_count() {
+      if code.decode(flipped, tag) is :repaired(_, _) { return true }
+    }
+  }
+
+  false
+}
+
+// Returns a word just as it's stored, whether or not its block is in use.
+pub fn Memory.word(self, block: Int, offset: Int) -> Word {
+  require @has_word(block, offset)
+
+  @words[@address(block, offset)]
+}
+
+// Flips one of a word's stored bits, as a fault would.
+pub fn Memory.flip(edit self, block: Int, offset: Int, bit: Int) {
+  require @has_word(block, offset), 0 <= bit < @code.stored_bits()
+
+  at = @address(block, offset)
+  @words[at] = @code.flip(@words[at], bit)
+}
+
+// Whether a block and an offset name one of this memory's words.
+pub fn Memory.has_word(self, block: Int, offset: Int) -> Bool {
+  0 <= block < @block_count and 0 <= offset < @words_per_block
+}
+
+fn Memory.address(self, block: Int, offset: Int) -> Int { block * @words_per_block + offset }
