@@ -9,6 +9,7 @@ pub module
 
 must only panic explicitly
 
+import ./ownership { find_owner }
 import ./parity_tags { Code, Word }
 
 pub const max_words_per_block = 512
@@ -35,15 +36,34 @@ pub Refusal is Shown {
   }
 }
 
+// Only a handle knows its block's tag. One that's made by hand is as good as any other.
+pub data Handle { block: Int, tag: Int }
+
+// No block is left to allocate.
+pub data Full {}
+
+pub Full is Shown {
+  fn text(self) -> Text { "full" }
+}
+
+// Why a load, a store or a free didn't go ahead. The memory is left as it was.
+pub type Denial =
+  | stale    // The block isn't in use, or another tag owns it.
+  | damaged  // The block has no owner, or the word that was to be loaded is beyond repair.
+
 pub type Memory {
   pub readonly code: Code,
   pub readonly block_count: Size,
   pub readonly words_per_block: Size,
   // The blocks' words, one block after another.
   words: List<Word>,
+  // The next block to allocate is at the front.
+  free_blocks: Deque<u32>,
+  // A block that's neither free nor in use has been set aside.
+  in_use: List<Bool>,
 }
 
-// Builds a memory in which every word is 0 under tag 0.
+// Builds a memory in which every word is 0 under tag 0, and the blocks are queued in order.
 pub fn Memory.new(take code: Code, block_count: Int, words_per_block: Int) -> Memory fails Refusal {
   if code.shape.tag_bits == 0 { fail :no_tag_bits }
   if block_count < 1 { fail :no_blocks }
@@ -52,7 +72,9 @@ pub fn Memory.new(take code: Code, block_count: Int, words_per_block: Int) -> Me
   if words_per_block == 1 and can_repair_for_a_wrong_tag(code) { fail :one_word_blocks }
 
   words = List.filled(block_count * words_per_block, code.encode(0, 0))
-  Memory { code, block_count, words_per_block, words }
+  free_blocks = Deque.of(List.filled_by(block_count, block => u32(block)))
+  in_use = List.filled(block_count, false)
+  Memory { code, block_count, words_per_block, words, free_blocks, in_use }
 }
 
 // Whether a wrong tag and one flip can read as a repair. A reading depends only on the faults, so
@@ -66,6 +88,31 @@ fn can_repair_for_a_wrong_tag(code: Code) -> Bool {
   }
 
   false
+}
+
+// Takes the first free block, and clears it under its owner's tag. A block with no owner is set
+// aside for good, since any tag that was chosen for it might be a stale handle's.
+pub fn Memory.allocate(edit self) -> Handle fails Full {
+  while @free_blocks.pop_front() is some(block) {
+    tag = @owner(block) else continue
+    @clear(block, tag)
+    @in_use[block] = true
+    return Handle { block, tag }
+  }
+
+  fail Full {}
+}
+
+// Clears the block under the next tag, and queues it last. After `tag_count` frees of a block, an
+// old handle's tag is right again.
+pub fn Memory.free(edit self, handle: Handle) fails Denial {
+  require @fits(handle)
+
+  if not @in_use[handle.block] { fail :stale }
+  @check_owner(handle)
+  @clear(handle.block, (handle.tag + 1) % @code.tag_count())
+  @in_use[handle.block] = false
+  @free_blocks.push_back(u32(handle.block))
 }
 
 // Returns a word just as it's stored, whether or not its block is in use.
@@ -86,6 +133,25 @@ pub fn Memory.flip(edit self, block: Int, offset: Int, bit: Int) {
 // Whether a block and an offset name one of this memory's words.
 pub fn Memory.has_word(self, block: Int, offset: Int) -> Bool {
   0 <= block < @block_count and 0 <= offset < @words_per_block
+}
+
+// Whether a handle names one of this memory's blocks and one of its tags. It may still be stale.
+pub fn Memory.fits(self, handle: Handle) -> Bool {
+  0 <= handle.block < @block_count and 0 <= handle.tag < @code.tag_count()
+}
+
+fn Memory.check_owner(self, handle: Handle) fails Denial {
+  owner = @owner(handle.block) else fail :damaged
+  if owner != handle.tag { fail :stale }
+}
+
+fn Memory.owner(self, block: Int) -> Int? {
+  find_owner(@code, @words[@address(block, 0)..@address(block + 1, 0)])
+}
+
+fn Memory.clear(edit self, block: Int, tag: Int) {
+  zero = @code.encode(0, tag)
+  for offset in 0..@words_per_block { @words[@address(block, offset)] = zero }
 }
 
 fn Memory.address(self, block: Int, offset: Int) -> Int { block * @words_per_block + offset }

@@ -73,3 +73,58 @@ test "inspecting and flipping panic exactly when an argument doesn't fit" {
   expect panics_in_memory((edit memory) => memory.flip(block, offset, bit))
     != (is_word and 0 <= bit < 39)
 }
+
+fn handle(block: Int, tag: Int) -> Handle { Handle { block, tag } }
+
+test "blocks are allocated in the order that they were freed, each under its next tag" {
+  var memory = Memory.new(Code.new(64, 8, 1), 2, 4)
+  expect memory.allocate() == handle(0, 0)
+  expect memory.allocate() == handle(1, 0)
+  expect memory.allocate() fails Full {}
+
+  memory.free(handle(1, 0))
+  memory.free(handle(0, 0))
+  expect memory.free(handle(1, 0)) fails :stale
+  expect memory.allocate() == handle(1, 1)
+  expect memory.allocate() == handle(0, 1)
+
+  // The tag comes round to 0, but the block isn't in use.
+  memory.free(handle(1, 1))
+  expect memory.free(handle(1, 0)) fails :stale
+  expect memory.allocate() == handle(1, 0)
+}
+
+test "a free and an allocation each clear a damaged block" {
+  code = Code.new(64, 8, 4)
+  var memory = Memory.new(code, 1, 3)
+  first = memory.allocate()
+  memory.flip(0, 2, 7)
+  memory.free(first)
+  for offset in 0..3 { expect memory.word(0, offset) == code.encode(0, 1) }
+
+  for bit in [3, 40] { memory.flip(0, 0, bit) }
+  expect memory.allocate() == handle(0, 1)
+  for offset in 0..3 { expect memory.word(0, offset) == code.encode(0, 1) }
+}
+
+test "a free block with no owner is set aside for good" {
+  var memory = Memory.new(Code.new(64, 8, 4), 2, 2)
+  for (block, offset) in [(0, 0), (0, 1), (1, 0)] { memory.flip(block, offset, 7) }
+  expect memory.allocate() == handle(1, 0)
+  expect memory.allocate() fails Full {}
+
+  // It stays aside even if its flips are undone.
+  for offset in 0..2 { memory.flip(0, offset, 7) }
+  expect memory.allocate() fails Full {}
+  expect memory.free(handle(0, 0)) fails :stale
+}
+
+test "a free panics exactly when its handle doesn't fit" {
+  (block, tag) = (each(-1, 0, 1, 2), each(-1, 0, 7, 8))
+  sim.allow_panics(1)
+  expect panics_in_memory((edit memory) => {
+    memory.free(handle(block, tag)) catch _ {}
+  }) != (0 <= block < 2 and 0 <= tag < 8)
+}
+
+expect "{Full {}}, {Denial.stale} and {Denial.damaged}" == "full, stale and damaged"
