@@ -10,7 +10,7 @@ pub module
 must only panic explicitly
 
 import ./ownership { find_owner }
-import ./parity_tags { Code, Word }
+import ./parity_tags { Code, Reading, Word }
 
 pub const max_words_per_block = 512
 pub const max_words = 16_777_216
@@ -38,6 +38,9 @@ pub Refusal is Shown {
 
 // Only a handle knows its block's tag. One that's made by hand is as good as any other.
 pub data Handle { block: Int, tag: Int }
+
+// What a load found, and the position of the bit that it repaired, if one had flipped.
+pub data Loaded { data: u64, repaired_bit: Int? = none }
 
 // No block is left to allocate.
 pub data Full {}
@@ -103,6 +106,28 @@ pub fn Memory.allocate(edit self) -> Handle fails Full {
   fail Full {}
 }
 
+// Returns a word's data. If it takes a repair, that word alone is written back.
+pub fn Memory.load(edit self, handle: Handle, offset: Int) -> Loaded fails Denial {
+  require @fits(handle), 0 <= offset < @words_per_block
+
+  match @check_word(handle, offset) {
+    :clean(data) => Loaded { data }
+    :repaired(data, bit) => {
+      @words[@address(handle.block, offset)] = @code.encode(data, handle.tag)
+      Loaded { data, repaired_bit: bit }
+    }
+    :wrong_tag(_) | :uncorrectable => fail :damaged
+  }
+}
+
+// Replaces a word, however damaged it was.
+pub fn Memory.store(edit self, handle: Handle, offset: Int, data: u64) fails Denial {
+  require @fits(handle), 0 <= offset < @words_per_block, data <= @code.max_data
+
+  _ = @check_word(handle, offset)
+  @words[@address(handle.block, offset)] = @code.encode(data, handle.tag)
+}
+
 // Clears the block under the next tag, and queues it last. After `tag_count` frees of a block, an
 // old handle's tag is right again.
 pub fn Memory.free(edit self, handle: Handle) fails Denial {
@@ -138,6 +163,15 @@ pub fn Memory.has_word(self, block: Int, offset: Int) -> Bool {
 // Whether a handle names one of this memory's blocks and one of its tags. It may still be stale.
 pub fn Memory.fits(self, handle: Handle) -> Bool {
   0 <= handle.block < @block_count and 0 <= handle.tag < @code.tag_count()
+}
+
+// Reads a word, if the handle may use it. One flip can't make a word clean for a wrong tag, so a
+// clean word vouches for the handle by itself.
+fn Memory.check_word(self, handle: Handle, offset: Int) -> Reading fails Denial {
+  if not @in_use[handle.block] { fail :stale }
+  reading = @code.decode(@word(handle.block, offset), handle.tag)
+  if reading is not :clean(_) { @check_owner(handle) }
+  reading
 }
 
 fn Memory.check_owner(self, handle: Handle) fails Denial {

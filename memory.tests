@@ -81,12 +81,16 @@ test "blocks are allocated in the order that they were freed, each under its nex
   expect memory.allocate() == handle(0, 0)
   expect memory.allocate() == handle(1, 0)
   expect memory.allocate() fails Full {}
+  memory.store(handle(1, 0), 3, 1234)
+  expect memory.load(handle(1, 0), 3) == Loaded { data: 1234 }
 
   memory.free(handle(1, 0))
   memory.free(handle(0, 0))
   expect memory.free(handle(1, 0)) fails :stale
   expect memory.allocate() == handle(1, 1)
   expect memory.allocate() == handle(0, 1)
+  expect memory.load(handle(1, 1), 3) == Loaded { data: 0 }
+  expect memory.load(handle(1, 0), 3) fails :stale
 
   // The tag comes round to 0, but the block isn't in use.
   memory.free(handle(1, 1))
@@ -111,7 +115,9 @@ test "a free block with no owner is set aside for good" {
   var memory = Memory.new(Code.new(64, 8, 4), 2, 2)
   for (block, offset) in [(0, 0), (0, 1), (1, 0)] { memory.flip(block, offset, 7) }
   expect memory.allocate() == handle(1, 0)
+  expect memory.load(handle(1, 0), 0) == Loaded { data: 0 }
   expect memory.allocate() fails Full {}
+  expect memory.load(handle(0, 0), 0) fails :stale
 
   // It stays aside even if its flips are undone.
   for offset in 0..2 { memory.flip(0, offset, 7) }
@@ -128,3 +134,100 @@ test "a free panics exactly when its handle doesn't fit" {
 }
 
 expect "{Full {}}, {Denial.stale} and {Denial.damaged}" == "full, stale and damaged"
+
+const old_handle = Handle { block: 0, tag: 0 }
+const new_handle = Handle { block: 0, tag: 1 }
+
+// Returns a memory of one block that's been freed and allocated again, with 5678 in word 0.
+fn reused(words_per_block: Int) -> Memory {
+  var memory = Memory.new(Code.new(64, 8, 4), 1, words_per_block)
+  expect memory.allocate() == old_handle
+  memory.free(old_handle)
+  expect memory.allocate() == new_handle
+  memory.store(new_handle, 0, 5678)
+  memory
+}
+
+fn Memory.is_same_as(self, other: Memory) -> Bool {
+  @words == other.words and @free_blocks == other.free_blocks and @in_use == other.in_use
+}
+
+// Expects a load, a store and a free to be denied, and to change nothing.
+fn Memory.expect_denied(edit self, denied: Handle, offset: Int, denial: Denial) {
+  before = copy self
+  expect @load(denied, offset) fails e and e == denial
+  expect @store(denied, offset, 1) fails e and e == denial
+  expect @free(denied) fails e and e == denial
+  expect @is_same_as(before)
+}
+
+test "a stale handle can't take a damaged block from its owner" {
+  var memory = reused(2)
+  memory.flip(0, 0, 7)
+  expect memory.code.decode(memory.word(0, 0), 0) is :repaired(_, 59)
+  memory.expect_denied(old_handle, 0, :stale)
+  expect memory.load(new_handle, 0) == Loaded { data: 5678, repaired_bit: 7 }
+  expect memory.load(new_handle, 0) == Loaded { data: 5678 }
+}
+
+test "a flip in every word can leave a block with no owner" {
+  var memory = reused(2)
+  for offset in 0..2 { memory.flip(0, offset, 7) }
+  memory.expect_denied(each(old_handle, new_handle), each(0, 1), :damaged)
+}
+
+test "a load writes back only its own word" {
+  var memory = reused(3)
+  for offset in 0..2 { memory.flip(0, offset, 7) }
+  neighbor = memory.word(0, 1)
+  expect memory.load(new_handle, 0) == Loaded { data: 5678, repaired_bit: 7 }
+  expect memory.word(0, 1) == neighbor
+}
+
+test "a word that's beyond repair, or reads as another tag's, is damaged until it's stored" {
+  var memory = reused(4)
+  (second, reading) = each((59, Reading.wrong_tag(0)), (40, Reading.uncorrectable))
+  for (offset, bit) in [(0, 7), (0, second), (2, 70)] { memory.flip(0, offset, bit) }
+  expect memory.code.decode(memory.word(0, 0), 1) == reading
+
+  before = copy memory
+  expect memory.load(new_handle, 0) fails :damaged
+  expect memory.free(old_handle) fails :stale
+  expect memory.is_same_as(before)
+
+  memory.store(new_handle, 0, 9)
+  expect memory.load(new_handle, 0) == Loaded { data: 9 }
+}
+
+test "a clean word goes ahead alone, so two flips in it can let a stale handle in" {
+  var memory = reused(4)
+  for bit in [7, 59] { memory.flip(0, 0, bit) }
+  expect memory.load(old_handle, 0) == Loaded { data: 5678 ^ (1 << 7) ^ (1 << 59) }
+  expect memory.store(old_handle, 0, 1) succeeds
+  expect memory.load(old_handle, 1) fails :stale
+}
+
+test "a one-word block is safe in a code that never takes a wrong tag and a flip for a repair" {
+  var memory = Memory.new(Code.new(64, 12, 4), 1, 1)
+  expect memory.allocate() == handle(0, 0)
+  memory.flip(0, 0, 75)
+  memory.expect_denied(handle(0, 1), 0, :stale)
+  expect memory.load(handle(0, 0), 0) == Loaded { data: 0, repaired_bit: 75 }
+}
+
+test "a load and a store panic exactly when an argument doesn't fit, even with a stale handle" {
+  (block, tag, offset) = (each(-1, 0, 1, 2), each(-1, 0, 7, 8), each(-1, 0, 2, 3))
+  data = u64(each(0xffff_ffff, 0x1_0000_0000))
+  fits = 0 <= block < 2 and 0 <= tag < 8 and 0 <= offset < 3
+  sim.allow_panics(2)
+  load_panics = panics_in_memory((edit memory) => {
+    _ = memory.load(handle(block, tag), offset) catch _ {}
+  })
+
+  store_panics = panics_in_memory((edit memory) => {
+    memory.store(handle(block, tag), offset, data) catch _ {}
+  })
+
+  expect load_panics != fits
+  expect store_panics != (fits and data < 1 << 32)
+}
