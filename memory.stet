@@ -42,6 +42,9 @@ pub data Handle { block: Int, tag: Int }
 // What a load found, and the position of the bit that it repaired, if one had flipped.
 pub data Loaded { data: u64, repaired_bit: Int? = none }
 
+// What a scrub did. It lists, in order, the blocks that have no owner or still hold damage.
+pub data Scrubbed { repaired_words: Int, damaged_blocks: List<Int> }
+
 // No block is left to allocate.
 pub data Full {}
 
@@ -138,6 +141,33 @@ pub fn Memory.free(edit self, handle: Handle) fails Denial {
   @clear(handle.block, (handle.tag + 1) % @code.tag_count())
   @in_use[handle.block] = false
   @free_blocks.push_back(u32(handle.block))
+}
+
+// Writes back every word that its block's owner can repair, whether or not the block is in use.
+pub fn Memory.scrub(edit self) -> Scrubbed {
+  var repaired_words = 0, damaged_blocks = List<Int>()
+  for block in 0..@block_count {
+    tag = @owner(block) else {
+      damaged_blocks.push(block)
+      continue
+    }
+
+    var is_damaged = false
+    for edit word in @words[@address(block, 0)..@address(block + 1, 0)] {
+      match @code.decode(word, tag) {
+        :clean(_) => {}
+        :repaired(data, _) => {
+          word = @code.encode(data, tag)
+          repaired_words += 1
+        }
+        :wrong_tag(_) | :uncorrectable => is_damaged = true
+      }
+    }
+
+    if is_damaged { damaged_blocks.push(block) }
+  }
+
+  Scrubbed { repaired_words, damaged_blocks }
 }
 
 // Returns a word just as it's stored, whether or not its block is in use.

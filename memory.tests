@@ -74,6 +74,10 @@ test "inspecting and flipping panic exactly when an argument doesn't fit" {
     != (is_word and 0 <= bit < 39)
 }
 
+fn scrubbed(repaired_words: Int, take damaged_blocks: List<Int>) -> Scrubbed {
+  Scrubbed { repaired_words, damaged_blocks }
+}
+
 fn handle(block: Int, tag: Int) -> Handle { Handle { block, tag } }
 
 test "blocks are allocated in the order that they were freed, each under its next tag" {
@@ -174,6 +178,10 @@ test "a flip in every word can leave a block with no owner" {
   var memory = reused(2)
   for offset in 0..2 { memory.flip(0, offset, 7) }
   memory.expect_denied(each(old_handle, new_handle), each(0, 1), :damaged)
+
+  before = copy memory
+  expect memory.scrub() == scrubbed(0, [0])
+  expect memory.is_same_as(before)
 }
 
 test "a load writes back only its own word" {
@@ -195,8 +203,10 @@ test "a word that's beyond repair, or reads as another tag's, is damaged until i
   expect memory.free(old_handle) fails :stale
   expect memory.is_same_as(before)
 
+  expect memory.scrub() == scrubbed(1, [0])
   memory.store(new_handle, 0, 9)
   expect memory.load(new_handle, 0) == Loaded { data: 9 }
+  expect memory.scrub() == scrubbed(0, [])
 }
 
 test "a clean word goes ahead alone, so two flips in it can let a stale handle in" {
@@ -230,4 +240,30 @@ test "a load and a store panic exactly when an argument doesn't fit, even with a
 
   expect load_panics != fits
   expect store_panics != (fits and data < 1 << 32)
+}
+
+test "a scrub repairs a block that has a different flip in every word" {
+  var memory = reused(8)
+  for offset in 0..8 { memory.flip(0, offset, offset) }
+  expect memory.load(old_handle, 7) fails :stale
+  expect memory.scrub() == scrubbed(8, [])
+  expect memory.load(new_handle, 0) == Loaded { data: 5678 }
+}
+
+test "a scrub visits blocks that are in use, free or set aside, and lists them in order" {
+  var memory = Memory.new(Code.new(64, 8, 4), 5, 2)
+  for block in [0, 4] {
+    for offset in 0..2 { memory.flip(block, offset, 7) }
+  }
+
+  expect memory.allocate() == handle(1, 0)
+  for (block, bit) in [(1, 3), (2, 3), (3, 3), (3, 40)] { memory.flip(block, 1, bit) }
+  expect memory.scrub() == scrubbed(2, [0, 3, 4])
+
+  // Block 0 gets its owner back, and is repaired, but it isn't allocated again.
+  memory.flip(0, 0, 7)
+  expect memory.scrub() == scrubbed(1, [3, 4])
+  expect memory.allocate() == handle(2, 0)
+  expect memory.allocate() == handle(3, 0)
+  expect memory.allocate() fails Full {}
 }
