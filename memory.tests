@@ -267,3 +267,51 @@ test "a scrub visits blocks that are in use, free or set aside, and lists them i
   expect memory.allocate() == handle(3, 0)
   expect memory.allocate() fails Full {}
 }
+
+test "with one flip at most in a block, only its owner can use it, and always can" {
+  // The block goes through every tag, and is then either in use or free.
+  (check_bits, words_per_block) = each((8, 2), (12, 1))
+  var start = Memory.new(Code.new(64, check_bits, 4), 1, words_per_block)
+  tag = each(0..16)
+  for _ in 0..tag { start.free(start.allocate()) }
+  is_in_use = each(false, true)
+  if is_in_use { start.store(start.allocate(), 0, 5678) }
+
+  for bit in -1..64 + check_bits {
+    var memory = copy start
+    if bit >= 0 { memory.flip(0, 0, bit) }
+    for other in 0..16 {
+      if other == tag and is_in_use { continue }
+      for offset in 0..words_per_block { memory.expect_denied(handle(0, other), offset, :stale) }
+    }
+
+    if not is_in_use { continue }
+    var storing = copy memory, freeing = copy memory
+    expect memory.load(handle(0, tag), 0) == Loaded { data: 5678, repaired_bit: Size.of(bit) }
+    expect storing.store(handle(0, tag), 0, 9) succeeds
+    expect storing.load(handle(0, tag), 0) == Loaded { data: 9 }
+    expect freeing.free(handle(0, tag)) succeeds
+  }
+}
+
+test "with a flip in each word, a wrong tag gets nothing, and a scrub harms nobody" {
+  start = reused(2)
+  first = each(0..72)
+  for second in 0..72 {
+    var memory = copy start
+    memory.flip(0, 0, first)
+    memory.flip(0, 1, second)
+    damaged = copy memory
+    for tag in 0..16 {
+      if tag == new_handle.tag { continue }
+      expect memory.load(handle(0, tag), 0) fails _
+      expect memory.store(handle(0, tag), 1, 9) fails _
+      expect memory.free(handle(0, tag)) fails _
+      expect memory.is_same_as(damaged)
+    }
+
+    found = memory.scrub()
+    expect (found == scrubbed(2, []) and memory.is_same_as(start))
+      or (found == scrubbed(0, [0]) and memory.is_same_as(damaged))
+  }
+}
