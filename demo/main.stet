@@ -1,72 +1,55 @@
-// A simulated memory that catches the use of freed blocks. Each block is one word of 64 data bits
-// and 8 check bits, and only a handle knows its tag.
-//
-// A stale handle can get `repaired` from a word that has a flipped bit, but never `clean`. So only
-// a clean read lets a handle change its block.
+// Shows a memory that catches the use of freed blocks, and repairs flipped bits. Each word has 64
+// data bits and 8 check bits, and only a handle knows its tag.
 
-import parity_tags { Code, Word }
+import parity_tags { Code }
 import parity_tags/costs
+import parity_tags/memory { Handle, Memory }
 
-data Handle { address: Int, tag: Int }
-
-type Memory { code: Code, words: List<Word>, free_blocks: List<Handle> }
-
-fn Memory.new(take code: Code, size: Size) -> Memory {
-  words = List.filled(size, code.encode(0, 0))
-  Memory { code, words, free_blocks: List.filled_by(size, address => Handle { address, tag: 0 }) }
+// Loads a block's first word, and says how that went.
+fn load(edit ram: Memory, handle: Handle) -> Text {
+  loaded = ram.load(handle, 0) catch denial { return "{denial}" }
+  bit = loaded.repaired_bit else return "{loaded.data}"
+  "{loaded.data}, after repairing bit {bit}"
 }
 
-fn Memory.allocate(edit self, value: u64) -> Handle? {
-  handle = try @free_blocks.pop()
-  @words[handle.address] = @code.encode(value, handle.tag)
-  handle
-}
-
-// Moves the block on to the next tag. After `tag_count` frees, an old handle's tag is right again.
-fn Memory.free(edit self, handle: Handle) -> Text {
-  match @code.decode(@words[handle.address], handle.tag) {
-    :clean(_) => {}
-    :repaired(_, _) => return "set aside, since a bit has flipped"
-    :wrong_tag(_) | :uncorrectable => return "refused"
-  }
-
-  next = Handle { ..handle, tag: (handle.tag + 1) % @code.tag_count() }
-  @words[next.address] = @code.encode(0, next.tag)
-  @free_blocks.push(next)
+fn free(edit ram: Memory, handle: Handle) -> Text {
+  ram.free(handle) catch denial { return "{denial}" }
   "done"
 }
 
-fn Memory.load(self, handle: Handle) -> Text {
-  match @code.decode(@words[handle.address], handle.tag) {
-    :clean(value) => "{value}"
-    :repaired(value, bit) => "{value}, after repairing bit {bit}"
-    :wrong_tag(owner) => "stale handle (it has tag {handle.tag}, and the word has tag {owner})"
-    :uncorrectable => "damaged beyond repair"
-  }
-}
-
-fn Memory.strike(edit self, address: Int, bit: Int) {
-  @words[address] = @code.flip(@words[address], bit)
+fn scrub(edit ram: Memory) -> Text {
+  found = ram.scrub()
+  "repaired {found.repaired_words.with_noun("word", "words")}, damaged blocks {found.damaged_blocks}"
 }
 
 fn main() {
-  var memory = Memory.new(Code.new(data_bits: 64, check_bits: 8, tag_bits: 4), 16)
-  first = memory.allocate(1234) else panic("a new memory has room")
-  Console.print("A plain read:      {memory.load(first)}")
-  Console.print("A free:            {memory.free(first)}")
-  Console.print("A second free:     {memory.free(first)}")
-  Console.print("After the free:    {memory.load(first)}")
+  code = Code.new(data_bits: 64, check_bits: 8, tag_bits: 4)
+  var ram = Memory.new(code, block_count: 1, words_per_block: 4)
+  first = ram.allocate()
+  ram.store(first, 0, 1234)
+  Console.print("A plain read:      {load(edit ram, first)}")
+  Console.print("A free:            {free(edit ram, first)}")
+  Console.print("A second free:     {free(edit ram, first)}")
+  Console.print("After the free:    {load(edit ram, first)}")
 
-  second = memory.allocate(5678) else panic("a block was just freed")
-  Console.print("After its reuse:   {memory.load(first)}")
-  Console.print("For its new owner: {memory.load(second)}")
+  second = ram.allocate()
+  ram.store(second, 0, 5678)
+  Console.print("After its reuse:   {load(edit ram, first)}")
+  Console.print("For its new owner: {load(edit ram, second)}")
 
-  memory.strike(second.address, 3)
-  Console.print("After one flip:    {memory.load(second)}")
-  Console.print("A free after that: {memory.free(second)}")
+  // To the old handle, this word alone would look like a repair of bit 59.
+  ram.flip(second.block, 0, 7)
+  Console.print("After one flip:    {load(edit ram, first)}")
+  Console.print("For its new owner: {load(edit ram, second)}")
+  Console.print("The next read:     {load(edit ram, second)}")
 
-  memory.strike(second.address, 40)
-  Console.print("After two flips:   {memory.load(second)}")
+  ram.flip(second.block, 0, 3)
+  ram.flip(second.block, 0, 40)
+  Console.print("After two flips:   {load(edit ram, second)}")
+
+  ram.flip(second.block, 2, 70)
+  Console.print("A scrub:           {scrub(edit ram)}")
+  Console.print("A free after that: {free(edit ram, second)}")
 
   _ = Code.new(data_bits: 64, check_bits: 8, tag_bits: 8) catch refusal {
     Console.print("An 8-bit tag:      {refusal}")
