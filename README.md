@@ -4,9 +4,55 @@ A Stet package that folds an ownership tag into a memory word's check bits, so t
 
 The tag has its own columns in the parity matrix. It takes part in the check bits, and is then thrown away. Each read supplies the tag that it expects, and one table lookup classifies any mismatch.
 
-## Using it
-Add this folder to your project with `stet add DIR ecc/parity_tags`.
+Add this folder to your project with `stet add DIR ecc/parity_tags`. It has a whole memory of blocks, and the code for single words that the memory is built on.
 
+## A memory of blocks
+```stet
+import ecc/parity_tags { Code }
+import ecc/parity_tags/memory { Memory }
+
+fn main() {
+  code = Code.new(data_bits: 64, check_bits: 8, tag_bits: 4)
+  var ram = Memory.new(code, block_count: 16, words_per_block: 4)
+  handle = ram.allocate()
+  ram.store(handle, offset: 3, data: 1234)
+
+  ram.flip(handle.block, offset: 3, bit: 17)
+  Console.print("{ram.load(handle, 3).data}")  // 1234, and the repair is written back.
+
+  ram.free(handle)
+  _ = ram.load(handle, 3) catch denial { Console.print("{denial}") }  // stale
+}
+```
+
+| Call | What it does |
+|-|-|
+| `Memory.new(code, block_count, words_per_block)` | Builds a memory in which every word is 0 under tag 0, and the blocks are queued in order, or fails with a `memory.Refusal`. |
+| `ram.allocate()` | Takes the queue's first block, clears it under its owner's tag, and returns its `Handle`. A block with no owner is set aside for good, and the next is tried. If none is left, it fails with `Full`. |
+| `ram.load(handle, offset)` | Returns the `data`. After a repair, it names the `repaired_bit`, and writes back that word alone. It fails with `damaged` if the word is beyond repair, or reads as another tag's. |
+| `ram.store(handle, offset, data)` | Replaces the word, however damaged it was. |
+| `ram.free(handle)` | Clears the block under the next tag, going round to 0 after the last, and queues it last. |
+| `ram.scrub()` | Writes back each word that its block's owner reads as repaired, in use or not. It returns the number of `repaired_words` and, in order, the `damaged_blocks`, which have no owner or still hold damage. |
+| `ram.word(block, offset)`, `ram.flip(block, offset, bit)` | Inspect a stored word, and inject a fault, with no handle. |
+
+A memory needs a code with a tag bit, at least one block, 1 to 512 words in a block, and at most 16,777,216 words in all. One-word blocks are refused if the code can take a wrong tag and one flip for a repair, which is wherever the last column of the report below isn't 100.00%. A block, offset, tag, bit or data that doesn't fit panics. `ram.fits(handle)` and `ram.has_word(block, offset)` test first.
+
+The memory keeps no tags. A handle is just `Handle { block, tag }`, and a block's **owner** is worked out from its words. Each tag scores 0 for a word that reads clean with it, 1 for one that reads repaired, and 2 for any other. The lowest score is the owner, and on a tie there's none.
+
+A load, a store and a free check the handle first, in this order. One that fails, with a `Denial`, changes nothing.
+1. If the block isn't in use, it's `stale`.
+2. A load or a store whose own word reads clean goes ahead, without reading any other.
+3. If the block has no owner, it's `damaged`.
+4. If the owner is another tag, it's `stale`.
+
+Its limits:
+- **Tags come round again.** After `code.tag_count()` frees of a block, an old handle is as good as the new one.
+- **A flip in every word can leave a block with no owner.** At 64 data bits, 8 check bits and 4 tag bits, bit 7 in both words of a two-word block does that. Nobody can then load, store or free it, and a scrub lists it but can't repair it. Scrub often enough that flips don't pile up.
+- **Two flips in one word can let a stale handle in.** At those widths, bits 7 and 59 make a word of tag 1 read clean with tag 0. That handle can then load wrong data from the word, and store to it.
+
+demo/main.stet shows a use after a free, a double free, a repair and a scrub. Build it with `stet build demo/main.stet -o tmp/demo`, and run tmp/demo.
+
+## Single words
 ```stet
 import ecc/parity_tags { Code }
 import ecc/parity_tags/costs
@@ -45,10 +91,8 @@ fn main() {
 A tag, data, a word or a position that doesn't fit the code panics, and is never cut down to size. `code.fits(word)` tests a word first.
 
 Two things can let a stale handle through:
-- **A flipped bit.** A wrong tag and a flip together can read as `repaired`, with wrong data, but never as `clean`. So `repaired` doesn't show that the reader owns the word. If you write that repair back, by encoding the corrected data, or free the block, the real owner loses data that it could have repaired. With one flip, that can't happen where the last column below is 100.00%.
+- **A flipped bit.** A wrong tag and a flip together can read as `repaired`, with wrong data, but never as `clean`. So `repaired` doesn't show that the reader owns the word. If you write that repair back, by encoding the corrected data, or free the block, the real owner loses data that it could have repaired. With one flip, that can't happen where the last column below is 100.00%. With other widths, use a `Memory`, which asks the block's other words first.
 - **A tag that's used again.** There are only `code.tag_count()` tags, so an old handle is right again once its tag comes back.
-
-demo/main.stet is a small memory that catches a use after a free, and a double free. Only a clean read lets a handle change its block. Build it with `stet build demo/main.stet -o tmp/demo`, and run tmp/demo.
 
 ## What a tag bit costs
 ```text
@@ -103,8 +147,11 @@ The search for the matrix isn't proved to succeed. Every `Code.new` checks that 
 ### Only tested
 - The text of `report`, including which count goes in which cell. test/plain_report.stet works out each number by really flipping the bits, for 11 widths of data and every number of check bits.
 - If `data_bits + check_bits <= 2^(check_bits - 1)`, no matrix whose stored columns have odd weight and whose tag columns have even weight blames fewer double flips on the tag. That's tried in every such code. Other kinds of matrix can blame fewer.
-- That an argument which doesn't fit panics, and that with one flip at most, a wrong tag never changes the demo's memory.
+- That an argument which doesn't fit panics.
+- The memory. plain_memory.tests compares it with a plain one that scores every tag.
 - The message of each `Refusal`.
 
 ## Speed
 bench/main.stet times a memory of a million words. On one core of an AMD EPYC, a write or a clean read takes 2 to 3 ns, and a repair 3 to 4 ns. With 16 check bits, building a code takes about 1 ms, and the report 0.2 s. The report counts afresh for each number of flips, so with `max_flips` at 80 it takes about 20 s.
+
+test/large_memory.stet times a scrub. With 15 tag bits, a million words with a flip in every eighth take about 10 ms. A block in which no word is clean is far slower, so with a flip in every word they take up to 1.5 s. The largest memory takes up to about 260 MB.
