@@ -9,7 +9,7 @@ pub module
 
 must only panic explicitly
 
-import ./ownership { find_owner }
+import ./ownership { all_fit, find_owner }
 import ./parity_tags { Code, Reading, Word }
 
 pub const max_words_per_block = 512
@@ -68,6 +68,20 @@ pub type Memory {
   // A block that's neither free nor in use has been set aside.
   in_use: List<Bool>,
 }
+  where 1 <= block_count <= max_words and 1 <= words_per_block <= max_words_per_block,
+    in_use.size == block_count
+  claim @code.tag_count() >= 2
+  claim @words.size == @block_count * @words_per_block and all_fit(@code, @words)
+  // So no block is handed out twice.
+  claim are_distinct_and_unused(@free_blocks.items(), @in_use)
+
+spec fn are_distinct_and_unused(blocks: [u32], in_use: [Bool]) -> Bool {
+  every at in 0..blocks.size {
+    blocks[at] < in_use.size
+      and not in_use[blocks[at]]
+      and every earlier in 0..at { blocks[earlier] != blocks[at] }
+  }
+}
 
 // Builds a memory in which every word is 0 under tag 0, and the blocks are queued in order.
 pub fn Memory.new(take code: Code, block_count: Int, words_per_block: Int) -> Memory fails Refusal {
@@ -99,14 +113,18 @@ fn can_repair_for_a_wrong_tag(code: Code) -> Bool {
 // Takes the first free block, and clears it under its owner's tag. A block with no owner is set
 // aside for good, since any tag that was chosen for it might be a stale handle's.
 pub fn Memory.allocate(edit self) -> Handle fails Full {
-  while @free_blocks.pop_front() is some(block) {
+  loop {
+    invariant are_distinct_and_unused(@free_blocks.items(), @in_use)
+    decreases @free_blocks.size
+
+    spec queue = @free_blocks.items()
+    block = @free_blocks.pop_front() else fail Full {}
+    prove queue[0] == block and @free_blocks.items() == queue[1..]
     tag = @owner(block) else continue
     @clear(block, tag)
     @in_use[block] = true
     return Handle { block, tag }
   }
-
-  fail Full {}
 }
 
 // Returns a word's data. If it takes a repair, that word alone is written back.
@@ -198,6 +216,8 @@ pub fn Memory.fits(self, handle: Handle) -> Bool {
 // Reads a word, if the handle may use it. One flip can't make a word clean for a wrong tag, so a
 // clean word vouches for the handle by itself.
 fn Memory.check_word(self, handle: Handle, offset: Int) -> Reading fails Denial {
+  proved require @fits(handle), 0 <= offset < @words_per_block
+
   if not @in_use[handle.block] { fail :stale }
   reading = @code.decode(@word(handle.block, offset), handle.tag)
   if reading is not :clean(_) { @check_owner(handle) }
@@ -205,17 +225,26 @@ fn Memory.check_word(self, handle: Handle, offset: Int) -> Reading fails Denial 
 }
 
 fn Memory.check_owner(self, handle: Handle) fails Denial {
+  proved require @fits(handle)
+
   owner = @owner(handle.block) else fail :damaged
   if owner != handle.tag { fail :stale }
 }
 
 fn Memory.owner(self, block: Int) -> Int? {
+  proved require 0 <= block < @block_count
+
   find_owner(@code, @words[@address(block, 0)..@address(block + 1, 0)])
 }
 
 fn Memory.clear(edit self, block: Int, tag: Int) {
-  zero = @code.encode(0, tag)
-  for offset in 0..@words_per_block { @words[@address(block, offset)] = zero }
+  proved require 0 <= block < @block_count, 0 <= tag < @code.tag_count()
+
+  @words[@address(block, 0)..@address(block + 1, 0)].fill(@code.encode(0, tag))
 }
 
-fn Memory.address(self, block: Int, offset: Int) -> Int { block * @words_per_block + offset }
+fn Memory.address(self, block: Int, offset: Int) -> Int {
+  proved require 0 <= block <= @block_count, 0 <= offset < @words_per_block
+
+  block * @words_per_block + offset
+}

@@ -6,21 +6,69 @@
 
 must only panic explicitly
 
+part proofs/votes
+
 import ./parity_tags { Code, Word }
+
+// Whether a tag scores lower than every other.
+pub spec fn owns(code: Code, words: [Word], tag: Int) -> Bool {
+  0 <= tag < code.tag_count() and every other in 0..code.tag_count() {
+    other == tag or score(code, words, tag) < score(code, words, other)
+  }
+}
+
+pub spec fn score(code: Code, words: [Word], tag: Int) -> Int {
+  words.sum(word => word_score(code, word, tag))
+}
+
+pub spec fn word_score(code: Code, word: Word, tag: Int) -> Int {
+  opaque
+
+  claim 0 <= result <= 2
+
+  if not (code.fits(word) and 0 <= tag < code.tag_count()) { return 2 }
+  match code.decode(word, tag) {
+    :clean(_) => 0
+    :repaired(_, _) => 1
+    else => 2
+  }
+}
+
+pub spec fn all_fit(code: Code, words: [Word]) -> Bool {
+  every word in words { code.fits(word) }
+}
 
 // Returns the tag that owns a block with these words, or none if tags tie.
 pub fn find_owner(code: Code, words: [Word]) -> Int? {
+  proved require all_fit(code, words), code.tag_count() >= 2
+  claim if result is some(tag) { owns(code, words, tag) }
+  claim if result is none {
+    every tag in 0..code.tag_count() { not owns(code, words, tag) }
+  }
+
   // One word gives any two tags 2 or more between them. So a tag that averages less than 1 beats
   // all the rest, which settles nearly every block.
   if first_clean_tag(code, words) is some(tag) and score_of(code, words, tag) < words.size {
+    proof a_low_score_wins(code, words, tag)
     return tag
   }
 
-  sole_leader(count_votes(code, words))
+  votes = count_votes(code, words)
+  leader = sole_leader(votes)
+  proof the_leader_owns(code, words, votes, leader)
+  leader
 }
 
 // Returns the tag that a word reads clean with. No word has two.
 fn clean_tag(code: Code, word: Word) -> Int? {
+  require code.fits(word)
+  claim if result is some(tag) { 0 <= tag < code.tag_count() }
+  claim every tag in 0..code.tag_count() {
+    (result == tag) == (word_score(code, word, tag) == 0)
+  } by {
+    clean_for_one_tag(code, word, tag, 0)
+  }
+
   match code.decode(word, 0) {
     :clean(_) => 0
     :wrong_tag(owner) => owner
@@ -29,6 +77,9 @@ fn clean_tag(code: Code, word: Word) -> Int? {
 }
 
 fn first_clean_tag(code: Code, words: [Word]) -> Int? {
+  proved require all_fit(code, words)
+  claim if result is some(tag) { 0 <= tag < code.tag_count() }
+
   for word in words {
     if clean_tag(code, word) is some(tag) { return tag }
   }
@@ -37,8 +88,13 @@ fn first_clean_tag(code: Code, words: [Word]) -> Int? {
 }
 
 fn score_of(code: Code, words: [Word], tag: Int) -> Int {
+  proved require all_fit(code, words), 0 <= tag < code.tag_count()
+  claim result == score(code, words, tag)
+
   var total = 0
-  for word in words {
+  for at, word in words {
+    invariant total == score(code, words[..at], tag) and 0 <= total <= 2 * at
+
     total += match code.decode(word, tag) {
       :clean(_) => 0
       :repaired(_, _) => 1
@@ -52,30 +108,90 @@ fn score_of(code: Code, words: [Word], tag: Int) -> Int {
 // A tag's votes are how far it scores below the worst, which is 2 for each word. A tag that can
 // read none of the words is left out.
 fn count_votes(code: Code, words: [Word]) -> Map<Int, Int> {
+  proved require all_fit(code, words)
+  claim are_votes_of(result, code, words)
+
   var votes = Map<Int, Int>()
-  for word in words { add_votes(code, word, edit votes) }
+  for at, word in words {
+    invariant are_votes_of(votes, code, words[..at])
+    invariant every _, count in votes { count <= 2 * at }
+
+    add_votes(code, word, edit votes)
+  }
+
   votes
 }
 
 fn add_votes(code: Code, word: Word, edit votes: Map<Int, Int>) {
+  proved require code.fits(word),
+    every tag, count in votes { 0 <= tag < code.tag_count() and 0 < count < 1 << 60 }
+  claim every tag, count in votes { 0 <= tag < code.tag_count() and 0 < count }
+  claim every tag in 0..code.tag_count() {
+    votes_for(votes, tag) == votes_for(old votes, tag) + 2 - word_score(code, word, tag)
+  }
+
   if clean_tag(code, word) is some(tag) {
     votes.get_or_insert(tag, 0) += 2
+    prove every other in 0..code.tag_count() {
+      other == tag or word_score(code, word, other) == 2
+    } by {
+      clean_for_one_tag(code, word, tag, other)
+    }
+
     return
   }
 
   // A word reads repaired with just the tags that it's one flip away from.
   for bit in 0..code.stored_bits() {
+    invariant every tag, count in votes { 0 <= tag < code.tag_count() and 0 < count }
+    invariant every tag in 0..code.tag_count() {
+      votes_for(votes, tag)
+        == votes_for(old votes, tag) + Int(0 <= repaired_bit(code, word, tag) < bit)
+    }
+
+    prove every tag in 0..code.tag_count() {
+      (word_score(code, code.flip(word, bit), tag) == 0) == (repaired_bit(code, word, tag) == bit)
+    } by {
+      a_repair_is_a_flip_from_clean(code, word, tag, bit)
+    }
+
     if clean_tag(code, code.flip(word, bit)) is some(tag) { votes.get_or_insert(tag, 0) += 1 }
   }
 }
 
 // Returns the tag that has more votes than any other.
 fn sole_leader(votes: Map<Int, Int>) -> Int? {
+  proved require every _, count in votes { count > 0 }
+  claim leads(votes, result)
+
   var leader: Int? = none, most = 0
+
+  // The first tag and the last that were seen to have the most votes.
+  spec var first = 0
+  spec var last = 0
   for tag, count in votes {
+    invariant most >= 0 and every seen, n in votes { _rest.has(seen) or n <= most }
+    invariant if most == 0 {
+      leader is none
+    } else {
+      votes.get(first) == most
+        and votes.get(last) == most
+        and not _rest.has(first)
+        and if first == last { leader == first } else { leader is none }
+    }
+
+    invariant if leader is some(best) {
+      every seen, n in votes { _rest.has(seen) or seen == best or n < most }
+    }
+
+    if count >= most {
+      spec last = tag
+    }
+
     if count > most {
       leader = tag
       most = count
+      spec first = tag
     } else if count == most {
       leader = none
     }
