@@ -9,7 +9,10 @@ pub module
 
 must only panic explicitly
 
-import ./ownership { all_fit, find_owner }
+part memory_terms, proofs/blocks
+
+import ./matrix
+import ./ownership { all_fit, find_owner, owns }
 import ./parity_tags { Code, Reading, Word }
 
 pub const max_words_per_block = 512
@@ -70,21 +73,27 @@ pub type Memory {
 }
   where 1 <= block_count <= max_words and 1 <= words_per_block <= max_words_per_block,
     in_use.size == block_count
-  claim @code.tag_count() >= 2
+  claim @code.tag_count() >= 2 and (@words_per_block >= 2 or not can_mistake_a_tag(@code))
   claim @words.size == @block_count * @words_per_block and all_fit(@code, @words)
   // So no block is handed out twice.
   claim are_distinct_and_unused(@free_blocks.items(), @in_use)
 
-spec fn are_distinct_and_unused(blocks: [u32], in_use: [Bool]) -> Bool {
-  every at in 0..blocks.size {
-    blocks[at] < in_use.size
-      and not in_use[blocks[at]]
-      and every earlier in 0..at { blocks[earlier] != blocks[at] }
-  }
-}
-
 // Builds a memory in which every word is 0 under tag 0, and the blocks are queued in order.
 pub fn Memory.new(take code: Code, block_count: Int, words_per_block: Int) -> Memory fails Refusal {
+  claim fails == any refusal: Refusal { refusal.is_true_of(code, block_count, words_per_block) }
+  claim if fails refusal { refusal.is_true_of(code, block_count, words_per_block) }
+  claim if succeeds {
+    identical(result.code, code)
+      and result.block_count == block_count
+      and result.words_per_block == words_per_block
+      and result.queue().size == block_count
+      and every block in 0..block_count {
+        result.queue()[block] == block
+          and not result.is_in_use(block)
+          and result.is_cleared(block, 0)
+      }
+  }
+
   if code.shape.tag_bits == 0 { fail :no_tag_bits }
   if block_count < 1 { fail :no_blocks }
   if not (1 <= words_per_block <= max_words_per_block) { fail :block_size_out_of_range }
@@ -100,26 +109,60 @@ pub fn Memory.new(take code: Code, block_count: Int, words_per_block: Int) -> Me
 // Whether a wrong tag and one flip can read as a repair. A reading depends only on the faults, so
 // one word stands for them all.
 fn can_repair_for_a_wrong_tag(code: Code) -> Bool {
+  claim result == can_mistake_a_tag(code)
+
   for bit in 0..code.stored_bits() {
+    invariant every done in 0..bit {
+      every tag in 1..code.tag_count() { not is_mistaken(code, 0, 0, done, tag) }
+    }
+
     flipped = code.flip(code.encode(0, 0), bit)
     for tag in 1..code.tag_count() {
-      if code.decode(flipped, tag) is :repaired(_, _) { return true }
+      invariant every done in 1..tag { not is_mistaken(code, 0, 0, bit, done) }
+
+      if code.decode(flipped, tag) is :repaired(_, _) {
+        prove is_mistaken(code, 0, 0, bit, tag)
+        return true
+      }
     }
   }
 
+  proof one_word_stands_for_all(code)
   false
 }
 
 // Takes the first free block, and clears it under its owner's tag. A block with no owner is set
 // aside for good, since any tag that was chosen for it might be a stale handle's.
 pub fn Memory.allocate(edit self) -> Handle fails Full {
+  spec queue = (old self).queue()
+  spec first = queue.find_where(block => (old self).has_owner(block))
+  claim succeeds == (first is not none)
+  claim if fails {
+    @queue().is_empty() and identical(@words, old @words) and @in_use == old @in_use
+  }
+
+  claim if succeeds and first is some(at) {
+    result.block == queue[at]
+      and @queue() == queue[at + 1..]
+      and not (old self).is_in_use(result.block)
+      and (old self).is_owner(result)
+      and @is_in_use(result.block)
+      and @is_cleared(result.block, result.tag)
+      and @differs_only_in(result.block, old self)
+  }
+
   loop {
     invariant are_distinct_and_unused(@free_blocks.items(), @in_use)
+    invariant @queue().size <= queue.size and @queue() == queue[queue.size - @queue().size..]
+    invariant every at in 0..queue.size - @queue().size { not (old self).has_owner(queue[at]) }
+    invariant identical(@words, old @words) and @in_use == old @in_use
     decreases @free_blocks.size
 
-    spec queue = @free_blocks.items()
+    spec rest = @queue()
     block = @free_blocks.pop_front() else fail Full {}
-    prove queue[0] == block and @free_blocks.items() == queue[1..]
+    prove rest[0] == block and @queue() == rest[1..]
+    prove queue[queue.size - rest.size] == block
+    prove @block(block) == (old self).block(block)
     tag = @owner(block) else continue
     @clear(block, tag)
     @in_use[block] = true
@@ -131,10 +174,25 @@ pub fn Memory.allocate(edit self) -> Handle fails Full {
 pub fn Memory.load(edit self, handle: Handle, offset: Int) -> Loaded fails Denial {
   require @fits(handle), 0 <= offset < @words_per_block
 
+  spec denial = (old self).word_denial(handle, offset)
+  spec reading = (old @code).decode((old self).word(handle.block, offset), handle.tag)
+  claim succeeds == (denial is none and reading is :clean(_) | :repaired(_, _))
+  claim if fails why { why == (denial else :damaged) and identical(self, old self) }
+  claim if succeeds {
+    reading
+        == (if result.repaired_bit is some(bit) {
+          :repaired(result.data, bit)
+        } else {
+          :clean(result.data)
+        })
+      and @is_rewrite_of(old self, handle.block, offset, @code.encode(result.data, handle.tag))
+  }
+
+  proof parity_tags.a_reading_is_never_made_up(@code, @word(handle.block, offset), handle.tag)
   match @check_word(handle, offset) {
     :clean(data) => Loaded { data }
     :repaired(data, bit) => {
-      @words[@address(handle.block, offset)] = @code.encode(data, handle.tag)
+      @write(handle.block, offset, @code.encode(data, handle.tag))
       Loaded { data, repaired_bit: bit }
     }
     :wrong_tag(_) | :uncorrectable => fail :damaged
@@ -145,14 +203,31 @@ pub fn Memory.load(edit self, handle: Handle, offset: Int) -> Loaded fails Denia
 pub fn Memory.store(edit self, handle: Handle, offset: Int, data: u64) fails Denial {
   require @fits(handle), 0 <= offset < @words_per_block, data <= @code.max_data
 
+  spec denial = (old self).word_denial(handle, offset)
+  claim succeeds == (denial is none)
+  claim if fails why { why == denial and identical(self, old self) }
+  claim if succeeds {
+    @is_rewrite_of(old self, handle.block, offset, @code.encode(data, handle.tag))
+  }
+
   _ = @check_word(handle, offset)
-  @words[@address(handle.block, offset)] = @code.encode(data, handle.tag)
+  @write(handle.block, offset, @code.encode(data, handle.tag))
 }
 
 // Clears the block under the next tag, and queues it last. After `tag_count` frees of a block, an
 // old handle's tag is right again.
 pub fn Memory.free(edit self, handle: Handle) fails Denial {
   require @fits(handle)
+
+  spec denial = (old self).block_denial(handle)
+  claim succeeds == (denial is none)
+  claim if fails why { why == denial and identical(self, old self) }
+  claim if succeeds {
+    @is_cleared(handle.block, if handle.tag == @code.tag_count() - 1 { 0 } else { handle.tag + 1 })
+      and not @is_in_use(handle.block)
+      and @queue() == (old self).queue() + [u32(handle.block)]
+      and @differs_only_in(handle.block, old self)
+  }
 
   if not @in_use[handle.block] { fail :stale }
   @check_owner(handle)
@@ -191,6 +266,7 @@ pub fn Memory.scrub(edit self) -> Scrubbed {
 // Returns a word just as it's stored, whether or not its block is in use.
 pub fn Memory.word(self, block: Int, offset: Int) -> Word {
   require @has_word(block, offset)
+  claim result == @block(block)[offset] and @code.fits(result)
 
   @words[@address(block, offset)]
 }
@@ -198,9 +274,9 @@ pub fn Memory.word(self, block: Int, offset: Int) -> Word {
 // Flips one of a word's stored bits, as a fault would.
 pub fn Memory.flip(edit self, block: Int, offset: Int, bit: Int) {
   require @has_word(block, offset), 0 <= bit < @code.stored_bits()
+  claim @is_rewrite_of(old self, block, offset, @code.flip((old self).word(block, offset), bit))
 
-  at = @address(block, offset)
-  @words[at] = @code.flip(@words[at], bit)
+  @write(block, offset, @code.flip(@word(block, offset), bit))
 }
 
 // Whether a block and an offset name one of this memory's words.
@@ -217,6 +293,11 @@ pub fn Memory.fits(self, handle: Handle) -> Bool {
 // clean word vouches for the handle by itself.
 fn Memory.check_word(self, handle: Handle, offset: Int) -> Reading fails Denial {
   proved require @fits(handle), 0 <= offset < @words_per_block
+  claim succeeds == (@word_denial(handle, offset) is none)
+  claim if fails why { why == @word_denial(handle, offset) }
+  claim if succeeds {
+    result == @code.decode(@word(handle.block, offset), handle.tag)
+  }
 
   if not @in_use[handle.block] { fail :stale }
   reading = @code.decode(@word(handle.block, offset), handle.tag)
@@ -233,14 +314,25 @@ fn Memory.check_owner(self, handle: Handle) fails Denial {
 
 fn Memory.owner(self, block: Int) -> Int? {
   proved require 0 <= block < @block_count
+  claim if result is some(tag) { owns(@code, @block(block), tag) } else { not @has_owner(block) }
 
   find_owner(@code, @words[@address(block, 0)..@address(block + 1, 0)])
 }
 
+fn Memory.write(edit self, block: Int, offset: Int, word: Word) {
+  proved require @has_word(block, offset), @code.fits(word)
+  claim @is_rewrite_of(old self, block, offset, word)
+
+  @words[@address(block, offset)] = word
+  proof other_blocks_are_kept(@words, old @words, @block_count, @words_per_block, block)
+}
+
 fn Memory.clear(edit self, block: Int, tag: Int) {
   proved require 0 <= block < @block_count, 0 <= tag < @code.tag_count()
+  claim @is_cleared(block, tag) and @differs_only_in(block, old self)
 
   @words[@address(block, 0)..@address(block + 1, 0)].fill(@code.encode(0, tag))
+  proof other_blocks_are_kept(@words, old @words, @block_count, @words_per_block, block)
 }
 
 fn Memory.address(self, block: Int, offset: Int) -> Int {

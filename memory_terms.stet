@@ -1,0 +1,118 @@
+// The terms in which the memory's claims are stated.
+
+part of memory
+
+// Whether a refusal names something that's really wrong with what was asked for.
+pub spec fn Refusal.is_true_of(self, code: Code, block_count: Int, words_per_block: Int) -> Bool {
+  match self {
+    :no_tag_bits => code.shape.tag_bits == 0
+    :no_blocks => block_count < 1
+    :block_size_out_of_range => not (1 <= words_per_block <= 512)
+    :too_many_words => block_count * words_per_block > 16_777_216
+    :one_word_blocks => words_per_block == 1 and can_mistake_a_tag(code)
+  }
+}
+
+// Whether any word with one flip reads as a repair with a wrong tag.
+pub spec fn can_mistake_a_tag(code: Code) -> Bool {
+  opaque
+
+  any data: u64 {
+    any owner in 0..code.tag_count() {
+      any bit in 0..code.stored_bits() {
+        any tag in 0..code.tag_count() { is_mistaken(code, data, owner, bit, tag) }
+      }
+    }
+  }
+}
+
+pub spec fn is_mistaken(code: Code, data: u64, owner: Int, bit: Int, tag: Int) -> Bool {
+  opaque
+
+  require 0 <= owner < code.tag_count(), 0 <= bit < code.stored_bits(), 0 <= tag < code.tag_count()
+
+  data <= code.max_data
+    and tag != owner
+    and code.decode(code.flip(code.encode(data, owner), bit), tag) is :repaired(_, _)
+}
+
+// A block's words.
+pub spec fn Memory.block(self, block: Int) -> [Word] {
+  require 0 <= block < @block_count
+  claim result.size == @words_per_block and all_fit(@code, result)
+
+  block_of(@words, @words_per_block, block)
+}
+
+spec fn block_of(words: [Word], size: Int, block: Int) -> [Word] {
+  require 0 <= size, 0 <= block * size, block * size + size <= words.size
+
+  words[block * size..block * size + size]
+}
+
+// The free blocks, in the order in which they'll be allocated.
+pub spec fn Memory.queue(self) -> [u32] { @free_blocks.items() }
+
+pub spec fn Memory.is_in_use(self, block: Int) -> Bool {
+  0 <= block < @block_count and @in_use[block]
+}
+
+// Whether the handle's tag scores lower on its block than every other.
+pub spec fn Memory.is_owner(self, handle: Handle) -> Bool {
+  @fits(handle) and owns(@code, @block(handle.block), handle.tag)
+}
+
+pub spec fn Memory.has_owner(self, block: Int) -> Bool {
+  0 <= block < @block_count and any tag in 0..@code.tag_count() { owns(@code, @block(block), tag) }
+}
+
+// Why a free is denied, if it is.
+pub spec fn Memory.block_denial(self, handle: Handle) -> Denial? {
+  if not @is_in_use(handle.block) { return :stale }
+  if not @has_owner(handle.block) { return :damaged }
+  if @is_owner(handle) { none } else { :stale }
+}
+
+// Why a load or a store is denied, if it is.
+pub spec fn Memory.word_denial(self, handle: Handle, offset: Int) -> Denial? {
+  require @fits(handle), 0 <= offset < @words_per_block
+
+  is_clean = @code.decode(@block(handle.block)[offset], handle.tag) is :clean(_)
+  if @is_in_use(handle.block) and is_clean { none } else { @block_denial(handle) }
+}
+
+// Whether each of a block's words is 0 under a tag, with no flip.
+pub spec fn Memory.is_cleared(self, block: Int, tag: Int) -> Bool {
+  require 0 <= block < @block_count, 0 <= tag < @code.tag_count()
+
+  every word in @block(block) { word == @code.encode(0, tag) }
+}
+
+pub spec fn Memory.has_shape_of(self, before: Memory) -> Bool {
+  identical(@code, before.code)
+    and @block_count == before.block_count
+    and @words_per_block == before.words_per_block
+}
+
+// Whether every other block has the words that it had, and is in use just if it was.
+pub spec fn Memory.differs_only_in(self, block: Int, before: Memory) -> Bool {
+  @has_shape_of(before) and every other in 0..@block_count {
+    other == block
+      or (@block(other) == before.block(other) and @is_in_use(other) == before.is_in_use(other))
+  }
+}
+
+// Whether this is the memory before, with one word replaced and no other change.
+pub spec fn Memory.is_rewrite_of(
+  self,
+  before: Memory,
+  block: Int,
+  offset: Int,
+  word: Word,
+) -> Bool {
+  @differs_only_in(block, before)
+    and @has_word(block, offset)
+    and @block(block) == before.block(block).with_item_at(offset, word)
+    and @is_in_use(block) == before.is_in_use(block)
+    and @queue() == before.queue()
+}

@@ -1,0 +1,67 @@
+// Lemmas about a memory's blocks and its queue.
+
+part of memory
+
+spec fn are_distinct_and_unused(blocks: [u32], in_use: [Bool]) -> Bool {
+  every at in 0..blocks.size {
+    blocks[at] < in_use.size
+      and not in_use[blocks[at]]
+      and every earlier in 0..at { blocks[earlier] != blocks[at] }
+  }
+}
+
+proof fn other_blocks_are_kept(after: [Word], before: [Word], count: Int, size: Int, block: Int) {
+  require 0 <= block < count, size >= 1, before.size == count * size, after.size == before.size
+  require every at, word in after {
+    block * size <= at < block * size + size or word == before[at]
+  }
+
+  claim every other in 0..count {
+    if other != block {
+      block_of(after, size, other) == block_of(before, size, other)
+    }
+  } by {
+    prove 0 <= other * size and other * size + size <= after.size
+    prove other * size + size <= block * size or block * size + size <= other * size
+  }
+}
+
+proof fn one_word_stands_for_all(code: Code) {
+  require every bit in 0..code.stored_bits() {
+    every tag in 1..code.tag_count() { not is_mistaken(code, 0, 0, bit, tag) }
+  }
+
+  claim not can_mistake_a_tag(code)
+
+  prove every data: u64 {
+    every owner in 0..code.tag_count() {
+      every bit in 0..code.stored_bits() {
+        every tag in 0..code.tag_count() {
+          if data <= code.max_data and tag != owner { not is_mistaken(code, data, owner, bit, tag) }
+        }
+      }
+    }
+  } by {
+    only_the_faults_matter(code, data, owner, bit, tag)
+  }
+}
+
+proof fn only_the_faults_matter(code: Code, data: u64, owner: Int, bit: Int, tag: Int) {
+  require data <= code.max_data, 0 <= bit < code.stored_bits(), tag != owner
+  require 0 <= owner < code.tag_count(), 0 <= tag < code.tag_count()
+  claim 1 <= tag ^ owner < code.tag_count()
+  claim is_mistaken(code, data, owner, bit, tag) == is_mistaken(code, 0, 0, bit, tag ^ owner)
+
+  spec word = code.encode(data, owner)
+  spec zero = code.encode(0, 0)
+  prove 1 <= tag ^ owner < code.tag_count()
+  matrix.product_is_linear(code.tag_columns, u64(tag), u64(owner))
+  matrix.product_of_zero(code.tag_columns)
+  spec difference = matrix.product(code.tag_columns, u64(tag ^ owner))
+  prove code.matrix_syndrome(word, tag) == difference
+  prove code.matrix_syndrome(zero, tag ^ owner) == difference
+  parity_tags.a_flip_adds_its_column(code, word, tag, bit)
+  parity_tags.a_flip_adds_its_column(code, zero, tag ^ owner, bit)
+  parity_tags.the_syndrome_decides(code, code.flip(word, bit), tag)
+  parity_tags.the_syndrome_decides(code, code.flip(zero, bit), tag ^ owner)
+}
