@@ -12,7 +12,7 @@ must only panic explicitly
 part memory_terms, proofs/blocks
 
 import ./matrix
-import ./ownership { all_fit, find_owner, owns }
+import ./ownership { all_fit, find_owner, owner_of, owns, word_score }
 import ./parity_tags { Code, Reading, Word }
 
 pub const max_words_per_block = 512
@@ -238,29 +238,84 @@ pub fn Memory.free(edit self, handle: Handle) fails Denial {
 
 // Writes back every word that its block's owner can repair, whether or not the block is in use.
 pub fn Memory.scrub(edit self) -> Scrubbed {
+  claim @has_shape_of(old self) and @queue() == (old self).queue() and @in_use == old @in_use
+  claim every block in 0..@block_count {
+    is_scrub_of(@code, @block(block), (old self).block(block))
+  }
+
+  claim result.repaired_words
+    == range_list(0, @block_count).sum(block => repairs_in(@code, (old self).block(block)))
+  claim result.damaged_blocks
+    == range_list(0, @block_count).filter(block => is_beyond_repair(@code, (old self).block(block)))
+
   var repaired_words = 0, damaged_blocks = List<Int>()
   for block in 0..@block_count {
-    tag = @owner(block) else {
-      damaged_blocks.push(block)
-      continue
-    }
-
-    var is_damaged = false
-    for edit word in @words[@address(block, 0)..@address(block + 1, 0)] {
-      match @code.decode(word, tag) {
-        :clean(_) => {}
-        :repaired(data, _) => {
-          word = @code.encode(data, tag)
-          repaired_words += 1
-        }
-        :wrong_tag(_) | :uncorrectable => is_damaged = true
+    invariant @words.size == old @words.size and all_fit(@code, @words)
+    invariant every other in 0..@block_count {
+      if other < block {
+        is_scrub_of(@code, @block(other), (old self).block(other))
+      } else {
+        @block(other) == (old self).block(other)
       }
     }
 
+    invariant 0 <= repaired_words <= block * 512
+    invariant repaired_words
+      == range_list(0, block).sum(done => repairs_in(@code, (old self).block(done)))
+    invariant damaged_blocks
+      == range_list(0, block).filter(done => is_beyond_repair(@code, (old self).block(done)))
+
+    (repaired, is_damaged) = @scrub_block(block)
+    repaired_words += repaired
     if is_damaged { damaged_blocks.push(block) }
   }
 
   Scrubbed { repaired_words, damaged_blocks }
+}
+
+// Returns how many words it repaired, and whether the block has no owner or still holds damage.
+fn Memory.scrub_block(edit self, block: Int) -> (Int, Bool) {
+  proved require 0 <= block < @block_count
+  spec before = (old self).block(block)
+  claim @differs_only_in(block, old self) and is_scrub_of(@code, @block(block), before)
+  claim result.0 == repairs_in(@code, before)
+    and 0 <= result.0 <= 512
+    and result.1 == is_beyond_repair(@code, before)
+
+  tag = @owner(block) else return (0, true)
+  found = repair_words(@code, edit @words[@address(block, 0)..@address(block + 1, 0)], tag)
+  proof other_blocks_are_kept(@words, old @words, @block_count, @words_per_block, block)
+  found
+}
+
+fn repair_words(code: Code, edit words: [Word], tag: Int) -> (Int, Bool) {
+  proved require all_fit(code, words), 0 <= tag < code.tag_count()
+  claim all_fit(code, words) and words == (old words).map(word => repair(code, word, tag))
+  claim result.0 == (old words).count(word => word_score(code, word, tag) == 1)
+  claim result.1 == (old words).any(word => word_score(code, word, tag) == 2)
+
+  var repaired = 0, is_damaged = false
+  for at in 0..words.size {
+    invariant all_fit(code, words)
+    invariant every i, word in words {
+      word == if i < at { repair(code, (old words)[i], tag) } else { (old words)[i] }
+    }
+
+    invariant repaired == (old words)[..at].count(word => word_score(code, word, tag) == 1)
+      and repaired <= at
+    invariant is_damaged == (old words)[..at].any(word => word_score(code, word, tag) == 2)
+
+    match code.decode(words[at], tag) {
+      :clean(_) => {}
+      :repaired(data, _) => {
+        words[at] = code.encode(data, tag)
+        repaired += 1
+      }
+      :wrong_tag(_) | :uncorrectable => is_damaged = true
+    }
+  }
+
+  (repaired, is_damaged)
 }
 
 // Returns a word just as it's stored, whether or not its block is in use.
@@ -314,7 +369,7 @@ fn Memory.check_owner(self, handle: Handle) fails Denial {
 
 fn Memory.owner(self, block: Int) -> Int? {
   proved require 0 <= block < @block_count
-  claim if result is some(tag) { owns(@code, @block(block), tag) } else { not @has_owner(block) }
+  claim result == owner_of(@code, @block(block))
 
   find_owner(@code, @words[@address(block, 0)..@address(block + 1, 0)])
 }

@@ -59,11 +59,11 @@ pub spec fn Memory.is_in_use(self, block: Int) -> Bool {
 
 // Whether the handle's tag scores lower on its block than every other.
 pub spec fn Memory.is_owner(self, handle: Handle) -> Bool {
-  @fits(handle) and owns(@code, @block(handle.block), handle.tag)
+  @fits(handle) and owner_of(@code, @block(handle.block)) == handle.tag
 }
 
 pub spec fn Memory.has_owner(self, block: Int) -> Bool {
-  0 <= block < @block_count and any tag in 0..@code.tag_count() { owns(@code, @block(block), tag) }
+  0 <= block < @block_count and owner_of(@code, @block(block)) is not none
 }
 
 // Why a free is denied, if it is.
@@ -115,4 +115,39 @@ pub spec fn Memory.is_rewrite_of(
     and @block(block) == before.block(block).with_item_at(offset, word)
     and @is_in_use(block) == before.is_in_use(block)
     and @queue() == before.queue()
+}
+
+// Whether a block's words are those before, with each that its owner reads as repaired put right.
+pub spec fn is_scrub_of(code: Code, words: [Word], before: [Word]) -> Bool {
+  opaque
+
+  words
+    == if owner_of(code, before) is some(tag) {
+      before.map(word => repair(code, word, tag))
+    } else {
+      before
+    }
+}
+
+pub spec fn repair(code: Code, word: Word, tag: Int) -> Word {
+  opaque
+
+  if not (code.fits(word) and 0 <= tag < code.tag_count()) { return word }
+  if code.decode(word, tag) is :repaired(data, _) { code.encode(data, tag) } else { word }
+}
+
+// How many of a block's words its owner reads as repaired.
+pub spec fn repairs_in(code: Code, words: [Word]) -> Int {
+  opaque
+
+  tag = owner_of(code, words) else return 0
+  words.count(word => word_score(code, word, tag) == 1)
+}
+
+// Whether a block has no owner, or a word that its owner can't read.
+pub spec fn is_beyond_repair(code: Code, words: [Word]) -> Bool {
+  opaque
+
+  tag = owner_of(code, words) else return true
+  words.any(word => word_score(code, word, tag) == 2)
 }

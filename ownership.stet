@@ -10,6 +10,16 @@ part proofs/votes
 
 import ./parity_tags { Code, Word }
 
+// A block's owner, by the rule.
+pub spec fn owner_of(code: Code, words: [Word]) -> Int? {
+  opaque
+
+  claim if result is some(tag) { owns(code, words, tag) }
+  claim every tag in 0..code.tag_count() { owns(code, words, tag) == (result == tag) }
+
+  range_list(0, code.tag_count()).find_where(tag => owns(code, words, tag))
+}
+
 // Whether a tag scores lower than every other.
 pub spec fn owns(code: Code, words: [Word], tag: Int) -> Bool {
   0 <= tag < code.tag_count() and every other in 0..code.tag_count() {
@@ -41,10 +51,7 @@ pub spec fn all_fit(code: Code, words: [Word]) -> Bool {
 // Returns the tag that owns a block with these words, or none if tags tie.
 pub fn find_owner(code: Code, words: [Word]) -> Int? {
   proved require all_fit(code, words), code.tag_count() >= 2
-  claim if result is some(tag) { owns(code, words, tag) }
-  claim if result is none {
-    every tag in 0..code.tag_count() { not owns(code, words, tag) }
-  }
+  claim result == owner_of(code, words)
 
   // One word gives any two tags 2 or more between them. So a tag that averages less than 1 beats
   // all the rest, which settles nearly every block.
