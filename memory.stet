@@ -9,10 +9,10 @@ pub module
 
 must only panic explicitly
 
-part memory_terms, proofs/blocks
+part memory_terms, proofs/blocks, proofs/one_flip
 
 import ./matrix
-import ./ownership { all_fit, find_owner, owner_of, owns, word_score }
+import ./ownership { all_fit, find_owner, owner_of, score, word_score }
 import ./parity_tags { Code, Reading, Word }
 
 pub const max_words_per_block = 512
@@ -188,6 +188,17 @@ pub fn Memory.load(edit self, handle: Handle, offset: Int) -> Loaded fails Denia
       and @is_rewrite_of(old self, handle.block, offset, @code.encode(result.data, handle.tag))
   }
 
+  // A wrong tag gets nothing, and the owner gets its data.
+  claim if (old self).has_wrong_tag(handle) { fails }
+  claim every data: u64 {
+    if (old self).is_sound_for(handle) and (old self).holds(handle, offset, data) {
+      succeeds and result.data == data
+    }
+  } by {
+    a_held_word_is_read(old @code, (old self).word(handle.block, offset), data, handle.tag)
+  }
+
+  proof only_the_owner_gets_in(self, handle, offset)
   proof parity_tags.a_reading_is_never_made_up(@code, @word(handle.block, offset), handle.tag)
   match @check_word(handle, offset) {
     :clean(data) => Loaded { data }
@@ -210,6 +221,10 @@ pub fn Memory.store(edit self, handle: Handle, offset: Int, data: u64) fails Den
     @is_rewrite_of(old self, handle.block, offset, @code.encode(data, handle.tag))
   }
 
+  claim if (old self).has_wrong_tag(handle) { fails }
+  claim if (old self).is_sound_for(handle) { succeeds }
+
+  proof only_the_owner_gets_in(self, handle, offset)
   _ = @check_word(handle, offset)
   @write(handle.block, offset, @code.encode(data, handle.tag))
 }
@@ -229,6 +244,10 @@ pub fn Memory.free(edit self, handle: Handle) fails Denial {
       and @differs_only_in(handle.block, old self)
   }
 
+  claim if (old self).has_wrong_tag(handle) { fails }
+  claim if (old self).is_sound_for(handle) { succeeds }
+
+  proof only_the_owner_gets_in(self, handle, 0)
   if not @in_use[handle.block] { fail :stale }
   @check_owner(handle)
   @clear(handle.block, (handle.tag + 1) % @code.tag_count())
@@ -247,6 +266,13 @@ pub fn Memory.scrub(edit self) -> Scrubbed {
     == range_list(0, @block_count).sum(block => repairs_in(@code, (old self).block(block)))
   claim result.damaged_blocks
     == range_list(0, @block_count).filter(block => is_beyond_repair(@code, (old self).block(block)))
+
+  // Nobody's data or tag changes.
+  claim every block in 0..@block_count {
+    keeps_contents(@code, @block(block), (old self).block(block))
+  } by {
+    a_scrub_keeps_contents(@code, @block(block), (old self).block(block))
+  }
 
   var repaired_words = 0, damaged_blocks = List<Int>()
   for block in 0..@block_count {

@@ -151,3 +151,71 @@ pub spec fn is_beyond_repair(code: Code, words: [Word]) -> Bool {
   tag = owner_of(code, words) else return true
   words.any(word => word_score(code, word, tag) == 2)
 }
+
+// The terms from here on are for the two promises. They speak of what was written and what has
+// flipped since, and not of readings or scores.
+
+// Whether a word is this data under this tag, with one flip at most.
+pub spec fn is_written_as(code: Code, word: Word, data: u64, tag: Int) -> Bool {
+  opaque
+
+  data <= code.max_data
+    and 0 <= tag < code.tag_count()
+    and (word == code.encode(data, tag)
+      or any bit in 0..code.stored_bits() { word == code.flip(code.encode(data, tag), bit) })
+}
+
+// Whether all these words were written under a tag, and each has one flip at most.
+pub spec fn are_under(code: Code, words: [Word], tag: Int) -> Bool {
+  opaque
+
+  0 <= tag < code.tag_count() and every word in words {
+    any data: u64 { is_written_as(code, word, data, tag) }
+  }
+}
+
+pub spec fn Memory.holds(self, handle: Handle, offset: Int, data: u64) -> Bool {
+  @has_word(handle.block, offset)
+    and is_written_as(@code, @block(handle.block)[offset], data, handle.tag)
+}
+
+// Whether the handle's block was written under another tag, and has one flip at most in each word.
+pub spec fn Memory.has_wrong_tag(self, handle: Handle) -> Bool {
+  opaque
+
+  @fits(handle) and any tag in 0..@code.tag_count() {
+    tag != handle.tag and are_under(@code, @block(handle.block), tag)
+  }
+}
+
+// Whether the handle's block is in use, was written under its tag, and has one flip at most in all.
+pub spec fn Memory.is_sound_for(self, handle: Handle) -> Bool {
+  opaque
+
+  @fits(handle)
+    and @is_in_use(handle.block)
+    and are_under(@code, @block(handle.block), handle.tag)
+    and @block(handle.block).count(word => has_a_flip(@code, word, handle.tag)) <= 1
+}
+
+pub spec fn has_a_flip(code: Code, word: Word, tag: Int) -> Bool {
+  not (code.fits(word) and 0 <= tag < code.tag_count() and word == code.encode(word.data, tag))
+}
+
+// Whether a block that had one flip at most in each word still has the same data and tag. Each
+// word is as it was, or else as it was written.
+pub spec fn keeps_contents(code: Code, words: [Word], before: [Word]) -> Bool {
+  opaque
+
+  words.size == before.size and every tag in 0..code.tag_count() {
+    every at, word in before {
+      every data: u64 {
+        if data <= code.max_data
+            and are_under(code, before, tag)
+            and is_written_as(code, word, data, tag) {
+          words[at] == word or words[at] == code.encode(data, tag)
+        }
+      }
+    }
+  }
+}
