@@ -14,6 +14,7 @@ rm -f src/main.tests
 cat > src/main.stet <<'END'
 import ecc/parity_tags { Code, Reading, Word }
 import ecc/parity_tags/costs
+import ecc/parity_tags/memory { Handle, Memory }
 
 fn read_after_a_flip(code: Code, data: u64, tag: Int, bit: Int) -> Reading {
   require data <= code.max_data, 0 <= tag < code.tag_count(), 0 <= bit < code.stored_bits()
@@ -51,8 +52,44 @@ fn tally_both(code: Code) -> (costs.Tally, costs.Tally) {
   (costs.tally_flips(code, 2), costs.tally_stale_reads(code, 1))
 }
 
+// This chains the memory's claims, from any memory at all to a load after a flip.
+fn store_flip_and_load(edit ram: Memory, data: u64, bit: Int) -> u64? {
+  require data <= ram.code.max_data, 0 <= bit < ram.code.stored_bits()
+  claim succeeds and (result is none or result == data)
+
+  handle = ram.allocate() catch _ { return none }
+  spec zero = ram.code.encode(0, handle.tag)
+  prove memory.is_written_as(ram.code, zero, 0, handle.tag)
+  prove ram.is_sound_for(handle)
+  ram.store(handle, 0, data)
+  ram.flip(handle.block, 0, bit)
+  spec words = ram.block(handle.block)
+  prove words[0] == ram.code.flip(ram.code.encode(data, handle.tag), bit)
+  prove ram.holds(handle, 0, data)
+  prove every at in 1..words.size { words[at] == zero }
+  prove words[1..].count(word => memory.has_a_flip(ram.code, word, handle.tag)) == 0
+  prove ram.is_sound_for(handle)
+  ram.load(handle, 0).data
+}
+
+fn free_with_a_wrong_tag(edit ram: Memory, handle: Handle) {
+  require ram.fits(handle)
+  claim if (old ram).has_wrong_tag(handle) { fails and identical(ram, old ram) }
+
+  ram.free(handle)
+}
+
+fn scrub_harmlessly(edit ram: Memory) -> Int {
+  claim memory.keeps_contents(ram.code, ram.block(0), (old ram).block(0))
+
+  ram.scrub().repaired_words
+}
+
 fn main() {
   code = Code.new(64, 8, 4)
+  var ram = Memory.new(code, 2, 4)
+  Console.print("{store_flip_and_load(edit ram, 1234, 17) else 0} {scrub_harmlessly(edit ram)}")
+  free_with_a_wrong_tag(edit ram, Handle { block: 0, tag: 1 })
   Console.print("{read_after_a_flip(code, 1234, 5, 17)} {tally_both(code)}")
 }
 END
