@@ -136,6 +136,7 @@ fn can_repair_for_a_wrong_tag(code: Code) -> Bool {
 pub fn Memory.allocate(edit self) -> Handle fails Full {
   spec queue = (old self).queue()
   spec first = queue.find_where(block => (old self).has_owner(block))
+  claim never panics
   claim succeeds == (first is not none)
   claim if fails {
     @queue().is_empty() and identical(@words, old @words) and @in_use == old @in_use
@@ -176,15 +177,11 @@ pub fn Memory.load(edit self, handle: Handle, offset: Int) -> Loaded fails Denia
 
   spec denial = (old self).word_denial(handle, offset)
   spec reading = (old @code).decode((old self).word(handle.block, offset), handle.tag)
+  claim never panics
   claim succeeds == (denial is none and reading is :clean(_) | :repaired(_, _))
   claim if fails why { why == (denial else :damaged) and identical(self, old self) }
   claim if succeeds {
-    reading
-        == (if result.repaired_bit is some(bit) {
-          :repaired(result.data, bit)
-        } else {
-          :clean(result.data)
-        })
+    result.reports(reading)
       and @is_rewrite_of(old self, handle.block, offset, @code.encode(result.data, handle.tag))
   }
 
@@ -215,6 +212,7 @@ pub fn Memory.store(edit self, handle: Handle, offset: Int, data: u64) fails Den
   require @fits(handle), 0 <= offset < @words_per_block, data <= @code.max_data
 
   spec denial = (old self).word_denial(handle, offset)
+  claim never panics
   claim succeeds == (denial is none)
   claim if fails why { why == denial and identical(self, old self) }
   claim if succeeds {
@@ -235,6 +233,7 @@ pub fn Memory.free(edit self, handle: Handle) fails Denial {
   require @fits(handle)
 
   spec denial = (old self).block_denial(handle)
+  claim never panics
   claim succeeds == (denial is none)
   claim if fails why { why == denial and identical(self, old self) }
   claim if succeeds {
@@ -257,6 +256,7 @@ pub fn Memory.free(edit self, handle: Handle) fails Denial {
 
 // Writes back every word that its block's owner can repair, whether or not the block is in use.
 pub fn Memory.scrub(edit self) -> Scrubbed {
+  claim never panics
   claim @has_shape_of(old self) and @queue() == (old self).queue() and @in_use == old @in_use
   claim every block in 0..@block_count {
     is_scrub_of(@code, @block(block), (old self).block(block))

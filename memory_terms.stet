@@ -81,6 +81,15 @@ pub spec fn Memory.word_denial(self, handle: Handle, offset: Int) -> Denial? {
   if @is_in_use(handle.block) and is_clean { none } else { @block_denial(handle) }
 }
 
+// Whether a load's answer has a reading's data, and names just the bit that it repaired.
+pub spec fn Loaded.reports(self, reading: Reading) -> Bool {
+  match reading {
+    :clean(data) => @data == data and @repaired_bit is none
+    :repaired(data, bit) => @data == data and @repaired_bit == bit
+    :wrong_tag(_) | :uncorrectable => false
+  }
+}
+
 // Whether each of a block's words is 0 under a tag, with no flip.
 pub spec fn Memory.is_cleared(self, block: Int, tag: Int) -> Bool {
   require 0 <= block < @block_count, 0 <= tag < @code.tag_count()
