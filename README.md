@@ -129,6 +129,13 @@ For every code that's built, and any data and tag (promises.stet and parity_tags
 - A read with a wrong tag and one flip is either `repaired` or `uncorrectable`.
 - `encode` and `decode` never allocate, and never panic on arguments that fit.
 
+For every memory (memory.stet and ownership.stet, in the terms of memory_terms.stet):
+- If a block was written under one tag and has one flip at most in each word, a load, a store or a free with any other tag fails and changes nothing. A scrub leaves each of its words as it was, or else as it was written.
+- If a block is in use and has one flip at most in all, its owner can store and free, and loads the data that the word was written with. A store changes only its own word, and an allocation or a free only its own block's words.
+- The owner that's found is the one tag with the lowest score, and there's none just when tags tie.
+- However damaged the memory is, `allocate`, `load`, `store`, `free` and `scrub` answer and change it just as the table and the four checks above say. They never panic on arguments that fit, and a block that's in use is never allocated.
+- `Memory.new` refuses just what's listed above, and gives a true reason. For one-word blocks, that's when some data, tag and flip would read as a repair with a wrong tag.
+
 About the widths (shape.stet, limit.stet and widening.stet):
 - Widths that are in range are refused exactly when `data_bits + check_bits + 2^tag_bits > 2^check_bits`.
 - No matrix with such widths could do the job. Whatever its columns, some flip or wrong tag would look like a clean read, or like a flip that didn't happen.
@@ -148,8 +155,9 @@ The search for the matrix isn't proved to succeed. Every `Code.new` checks that 
 - The text of `report`, including which count goes in which cell. test/plain_report.stet works out each number by really flipping the bits, for 11 widths of data and every number of check bits.
 - If `data_bits + check_bits <= 2^(check_bits - 1)`, no matrix whose stored columns have odd weight and whose tag columns have even weight blames fewer double flips on the tag. That's tried in every such code. Other kinds of matrix can blame fewer.
 - That an argument which doesn't fit panics.
-- The memory. plain_memory.tests compares it with a plain one that scores every tag.
-- The message of each `Refusal`.
+- That a whole run of calls on a memory gives the same answers and words as a plain one that scores every tag (plain_memory.tests). The proofs are about one call at a time.
+- That the codes which refuse one-word blocks are those whose last column in the report isn't 100.00%, and the time that a scrub takes.
+- The message of each `Refusal` and `Denial`, and of `Full`.
 
 ## Speed
 bench/main.stet times a memory of a million words. On one core of an AMD EPYC, a write or a clean read takes 2 to 3 ns, and a repair 3 to 4 ns. With 16 check bits, building a code takes about 1 ms, and the report 0.2 s. The report counts afresh for each number of flips, so with `max_flips` at 80 it takes about 20 s.
