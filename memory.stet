@@ -112,10 +112,6 @@ fn can_repair_for_a_wrong_tag(code: Code) -> Bool {
   claim result == can_mistake_a_tag(code)
 
   for bit in 0..code.stored_bits() {
-    invariant every done in 0..bit {
-      every tag in 1..code.tag_count() { not is_mistaken(code, 0, 0, done, tag) }
-    }
-
     flipped = code.flip(code.encode(0, 0), bit)
     for tag in 1..code.tag_count() {
       invariant every done in 1..tag { not is_mistaken(code, 0, 0, bit, done) }
@@ -155,14 +151,11 @@ pub fn Memory.allocate(edit self) -> Handle fails Full {
   loop {
     invariant are_distinct_and_unused(@free_blocks.items(), @in_use)
     invariant @queue().size <= queue.size and @queue() == queue[queue.size - @queue().size..]
-    invariant every at in 0..queue.size - @queue().size { not (old self).has_owner(queue[at]) }
-    invariant identical(@words, old @words) and @in_use == old @in_use
     decreases @free_blocks.size
 
     spec rest = @queue()
     block = @free_blocks.pop_front() else fail Full {}
     prove rest[0] == block and @queue() == rest[1..]
-    prove queue[queue.size - rest.size] == block
     prove @block(block) == (old self).block(block)
     tag = @owner(block) else continue
     @clear(block, tag)
@@ -276,7 +269,6 @@ pub fn Memory.scrub(edit self) -> Scrubbed {
 
   var repaired_words = 0, damaged_blocks = List<Int>()
   for block in 0..@block_count {
-    invariant @words.size == old @words.size and all_fit(@code, @words)
     invariant every other in 0..@block_count {
       if other < block {
         is_scrub_of(@code, @block(other), (old self).block(other))
@@ -309,9 +301,7 @@ fn Memory.scrub_block(edit self, block: Int) -> (Int, Bool) {
     and result.1 == is_beyond_repair(@code, before)
 
   tag = @owner(block) else return (0, true)
-  found = repair_words(@code, edit @words[@address(block, 0)..@address(block + 1, 0)], tag)
-  proof other_blocks_are_kept(@words, old @words, @block_count, @words_per_block, block)
-  found
+  repair_words(@code, edit @words[@address(block, 0)..@address(block + 1, 0)], tag)
 }
 
 fn repair_words(code: Code, edit words: [Word], tag: Int) -> (Int, Bool) {
@@ -322,7 +312,6 @@ fn repair_words(code: Code, edit words: [Word], tag: Int) -> (Int, Bool) {
 
   var repaired = 0, is_damaged = false
   for at in 0..words.size {
-    invariant all_fit(code, words)
     invariant every i, word in words {
       word == if i < at { repair(code, (old words)[i], tag) } else { (old words)[i] }
     }
@@ -405,7 +394,6 @@ fn Memory.write(edit self, block: Int, offset: Int, word: Word) {
   claim @is_rewrite_of(old self, block, offset, word)
 
   @words[@address(block, offset)] = word
-  proof other_blocks_are_kept(@words, old @words, @block_count, @words_per_block, block)
 }
 
 fn Memory.clear(edit self, block: Int, tag: Int) {
@@ -413,7 +401,6 @@ fn Memory.clear(edit self, block: Int, tag: Int) {
   claim @is_cleared(block, tag) and @differs_only_in(block, old self)
 
   @words[@address(block, 0)..@address(block + 1, 0)].fill(@code.encode(0, tag))
-  proof other_blocks_are_kept(@words, old @words, @block_count, @words_per_block, block)
 }
 
 fn Memory.address(self, block: Int, offset: Int) -> Int {

@@ -121,7 +121,6 @@ fn count_votes(code: Code, words: [Word]) -> Map<Int, Int> {
   var votes = Map<Int, Int>()
   for at, word in words {
     invariant are_votes_of(votes, code, words[..at])
-    invariant every _, count in votes { count <= 2 * at }
 
     add_votes(code, word, edit votes)
   }

@@ -1,4 +1,4 @@
-// Lemmas about a memory's blocks and its queue.
+// What keeps the queue sound, and why one word shows whether a code can have one-word blocks.
 
 part of memory
 
@@ -7,22 +7,6 @@ spec fn are_distinct_and_unused(blocks: [u32], in_use: [Bool]) -> Bool {
     blocks[at] < in_use.size
       and not in_use[blocks[at]]
       and every earlier in 0..at { blocks[earlier] != blocks[at] }
-  }
-}
-
-proof fn other_blocks_are_kept(after: [Word], before: [Word], count: Int, size: Int, block: Int) {
-  require 0 <= block < count, size >= 1, before.size == count * size, after.size == before.size
-  require every at, word in after {
-    block * size <= at < block * size + size or word == before[at]
-  }
-
-  claim every other in 0..count {
-    if other != block {
-      block_of(after, size, other) == block_of(before, size, other)
-    }
-  } by {
-    prove 0 <= other * size and other * size + size <= after.size
-    prove other * size + size <= block * size or block * size + size <= other * size
   }
 }
 
@@ -60,6 +44,8 @@ proof fn only_the_faults_matter(code: Code, data: u64, owner: Int, bit: Int, tag
   spec difference = matrix.product(code.tag_columns, u64(tag ^ owner))
   prove code.matrix_syndrome(word, tag) == difference
   prove code.matrix_syndrome(zero, tag ^ owner) == difference
+
+  // The flip adds the same column to both syndromes, so both words get the same kind of reading.
   parity_tags.a_flip_adds_its_column(code, word, tag, bit)
   parity_tags.a_flip_adds_its_column(code, zero, tag ^ owner, bit)
   parity_tags.the_syndrome_decides(code, code.flip(word, bit), tag)

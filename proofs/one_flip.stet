@@ -68,8 +68,6 @@ proof fn a_block_favors_its_tag(code: Code, words: [Word], tag: Int, other: Int)
     a_word_favors_its_tag(code, word, data, tag, other)
   }
 
-  prove every word in words { favors(code, word, tag, other) }
-
   sum_le(words, word => word_score(code, word, tag), word => word_score(code, word, other))
 }
 
@@ -93,7 +91,6 @@ proof fn one_flip_leaves_the_owner(code: Code, words: [Word], tag: Int) {
     if other != tag { score(code, words, tag) < score(code, words, other) }
   } by {
     a_block_favors_its_tag(code, words, tag, other)
-    prove favors(code, words[0], tag, other)
   }
 
   prove ownership.owns(code, words, tag)
@@ -114,6 +111,7 @@ proof fn only_the_owner_gets_in(memory: Memory, handle: Handle, offset: Int) {
       owner_of(code, words) != handle.tag and word_score(code, words[offset], handle.tag) != 0
     }
   } by {
+    // A wrong tag neither owns the block nor reads any of its words as clean.
     no_other_tag_owns(code, words, tag)
     a_block_favors_its_tag(code, words, tag, handle.tag)
   }
@@ -137,6 +135,7 @@ proof fn a_scrub_keeps_contents(code: Code, words: [Word], before: [Word]) {
       }
     }
   } by {
+    // Any repair is made under the real tag, which reads the data that was written.
     no_other_tag_owns(code, before, tag)
     a_held_word_is_read(code, word, data, tag)
     prove words[at] == word or words[at] == repair(code, word, tag)

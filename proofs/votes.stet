@@ -40,7 +40,6 @@ proof fn clean_for_one_tag(code: Code, word: Word, tag: Int, other: Int) {
   claim if word_score(code, word, tag) == 0 and other != tag { word_score(code, word, other) == 2 }
 
   parity_tags.a_reading_is_never_made_up(code, word, tag)
-  parity_tags.a_reading_is_never_made_up(code, word, other)
   parity_tags.an_undamaged_word_is_clean(code, word.data, tag)
   if other != tag {
     parity_tags.a_wrong_tag_is_caught(code, word.data, tag, other)
@@ -92,7 +91,6 @@ proof fn the_leader_owns(code: Code, words: [Word], votes: Map<Int, Int>, leader
     prove every tag in 0..code.tag_count() { not owns(code, words, tag) } by {
       // A tag with no votes does no better than any other.
       spec other = if tag == 0 { 1 } else { 0 }
-      prove votes_for(votes, other) >= 0
       prove votes.has(tag) or score(code, words, other) <= score(code, words, tag)
     }
   }
