@@ -19,7 +19,8 @@ fn free(edit ram: Memory, handle: Handle) -> Text {
 
 fn scrub(edit ram: Memory) -> Text {
   found = ram.scrub()
-  "repaired {found.repaired_words.with_noun("word", "words")}, damaged blocks {found.damaged_blocks}"
+  words = found.repaired_words.with_noun("word", "words")
+  "repaired {words}, damaged blocks {found.damaged_blocks}"
 }
 
 fn main() {
