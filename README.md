@@ -31,15 +31,16 @@ fn main() {
 | `ram.allocate()` | Takes the queue's first block, clears it under its owner's tag, and returns its `Handle`. A block with no owner is set aside for good, and the next is tried. If none is left, it fails with `Full`. |
 | `ram.load(handle, offset)` | Returns the `data`. After a repair, it names the `repaired_bit`, and writes back that word alone. It fails with `damaged` if the word is beyond repair, or reads as another tag's. |
 | `ram.store(handle, offset, data)` | Replaces the word, however damaged it was. |
+| `ram.store_masked(handle, offset, data, mask)` | Replaces the data bits that are set in `mask`, and keeps the rest, after repairing a flip as a load would. It fails with `damaged` if the word is beyond repair, or reads as another tag's, unless the mask is `code.max_data`, which makes it a store. |
 | `ram.free(handle)` | Clears the block under the next tag, going round to 0 after the last, and queues it last. |
 | `ram.scrub()` | Writes back each word that its block's owner reads as repaired, in use or not. It returns the number of `repaired_words` and, in order, the `damaged_blocks`, which have no owner or still hold damage. |
 | `ram.word(block, offset)`, `ram.flip(block, offset, bit)` | Inspect a stored word, and inject a fault, with no handle. |
 
-A memory needs a code with a tag bit, at least one block, 1 to 512 words in a block, and at most 16,777,216 words in all. One-word blocks are refused if the code can take a wrong tag and one flip for a repair, which is wherever the last column of the report below isn't 100.00%. A block, offset, tag, bit or data that doesn't fit panics. `ram.fits(handle)` and `ram.has_word(block, offset)` test first.
+A memory needs a code with a tag bit, at least one block, 1 to 512 words in a block, and at most 16,777,216 words in all. One-word blocks are refused if the code can take a wrong tag and one flip for a repair, which is wherever the last column of the report below isn't 100.00%. A block, offset, tag, bit, data or mask that doesn't fit panics. `ram.fits(handle)` and `ram.has_word(block, offset)` test first.
 
 The memory keeps no tags. A handle is just `Handle { block, tag }`, and a block's **owner** is worked out from its words. Each tag scores 0 for a word that reads clean with it, 1 for one that reads repaired, and 2 for any other. The lowest score is the owner, and on a tie there's none.
 
-A load, a store and a free check the handle first, in this order. One that fails, with a `Denial`, changes nothing.
+A load, a store (masked or not) and a free check the handle first, in this order. One that fails, with a `Denial`, changes nothing.
 1. If the block isn't in use, it's `stale`.
 2. A load or a store whose own word reads clean goes ahead, without reading any other.
 3. If the block has no owner, it's `damaged`.

@@ -3,7 +3,8 @@
 // In one word, a wrong tag and a flip can look like some other flip. But a block's other words show
 // whose it is, so a repair is only ever written back under the tag that owns the block.
 //
-// A block, an offset, a tag, a bit or data that doesn't fit is the caller's mistake, and panics.
+// A block, an offset, a tag, a bit, data or a mask that doesn't fit is the caller's mistake, and
+// panics.
 
 pub module
 
@@ -58,7 +59,7 @@ pub Full is Shown {
 // Why a load, a store or a free didn't go ahead. The memory is left as it was.
 pub type Denial =
   | stale    // The block isn't in use, or another tag owns it.
-  | damaged  // The block has no owner, or the word that was to be loaded is beyond repair.
+  | damaged  // The block has no owner, or a word whose data is needed is beyond repair.
 
 pub type Memory {
   pub readonly code: Code,
@@ -218,6 +219,22 @@ pub fn Memory.store(edit self, handle: Handle, offset: Int, data: u64) fails Den
   proof only_the_owner_gets_in(self, handle, offset)
   _ = @check_word(handle, offset)
   @write(handle.block, offset, @code.encode(data, handle.tag))
+}
+
+// Replaces the data bits that are set in the mask, and keeps the rest as a load would give them.
+// Only a mask of every data bit can replace a word that's beyond repair.
+pub fn Memory.store_masked(edit self, handle: Handle, offset: Int, data: u64, mask: u64)
+    fails Denial {
+  require @fits(handle), 0 <= offset < @words_per_block
+  require data <= @code.max_data, mask <= @code.max_data
+
+  // A flip has to be repaired first, or the new check bits would hide it for good.
+  kept = match @check_word(handle, offset) {
+    :clean(found) | :repaired(found, _) => found & ~mask
+    :wrong_tag(_) | :uncorrectable => if mask == @code.max_data { 0 } else { fail :damaged }
+  }
+
+  @write(handle.block, offset, @code.encode(kept | (data & mask), handle.tag))
 }
 
 // Clears the block under the next tag, and queues it last. After `tag_count` frees of a block, an

@@ -315,3 +315,96 @@ test "with a flip in each word, a wrong tag gets nothing, and a scrub harms nobo
       or (found == scrubbed(0, [0]) and memory.is_same_as(damaged))
   }
 }
+
+const all_ones = u64.max_value()
+
+// Expects a masked store to be denied, and to change nothing.
+fn Memory.expect_masked_denied(edit self, denied: Handle, data: u64, mask: u64, denial: Denial) {
+  before = copy self
+  expect @store_masked(denied, 0, data, mask) fails e and e == denial
+  expect @is_same_as(before)
+}
+
+test "a masked store changes just the bits in its mask" {
+  var memory = reused(4)
+  memory.store(new_handle, 1, 0x1122_3344_5566_7788)
+  stores: List<(u64, u64, u64)> = [
+    (0xab00, 0xff00, 0x1122_3344_5566_ab88),
+    (all_ones, 0x8000_0000_0000_0001, 0x9122_3344_5566_ab89),
+    (0, 0xf0, 0x9122_3344_5566_ab09),
+    (all_ones, 0, 0x9122_3344_5566_ab09),
+  ]
+
+  for (data, mask, expected) in stores {
+    memory.store_masked(new_handle, 1, data, mask)
+    expect memory.load(new_handle, 1) == Loaded { data: expected }
+  }
+
+  expect memory.load(new_handle, 0) == Loaded { data: 5678 }
+  for offset in [2, 3] { expect memory.load(new_handle, offset) == Loaded { data: 0 } }
+}
+
+test "a stale handle's masked store is denied, whatever its mask" {
+  var memory = reused(4)
+  memory.expect_masked_denied(old_handle, 1, each(0xff, 0, all_ones), :stale)
+  expect memory.load(new_handle, 0) == Loaded { data: 5678 }
+
+  memory.free(new_handle)
+  for tag in [1, 2] { memory.expect_masked_denied(handle(0, tag), 1, 0xff, :stale) }
+}
+
+test "a masked store leaves another word's flip alone" {
+  var memory = reused(4)
+  memory.flip(0, 2, 5)
+  memory.store_masked(new_handle, 0, 0xff, 0xff)
+  expect memory.load(new_handle, 0) == Loaded { data: 5887 }
+  expect memory.load(new_handle, 2) == Loaded { data: 0, repaired_bit: 5 }
+}
+
+test "a masked store repairs a flip in its own word, inside the mask or outside it" {
+  var memory = reused(4)
+  memory.flip(0, 0, each(0..72))
+  (mask, expected) = each((0xff, 5887), (0, 5678))
+  memory.store_masked(new_handle, 0, 0xff, u64(mask))
+  expect memory.load(new_handle, 0) == Loaded { data: u64(expected) }
+}
+
+test "only a full mask replaces a word that's beyond repair, or reads as another tag's" {
+  var memory = reused(4)
+  (bits, reading) = each(([3, 40], Reading.uncorrectable), ([7, 59], Reading.wrong_tag(0)))
+  for bit in bits { memory.flip(0, 0, bit) }
+  expect memory.code.decode(memory.word(0, 0), 1) == reading
+
+  for mask in [0xff, 0, all_ones >> 1] {
+    memory.expect_masked_denied(new_handle, 9, mask, :damaged)
+  }
+
+  memory.store_masked(new_handle, 0, 9, all_ones)
+  expect memory.load(new_handle, 0) == Loaded { data: 9 }
+}
+
+test "a full mask is as wide as the code's data" {
+  var memory = Memory.new(Code.new(12, 6, 3), 1, 4)
+  owner = memory.allocate()
+  expect owner == handle(0, 0)
+  memory.store(owner, 0, 0xabc)
+  memory.store_masked(owner, 0, 0x123, 0x0f0)
+  expect memory.load(owner, 0) == Loaded { data: 0xa2c }
+
+  for bit in [0, 1] { memory.flip(0, 0, bit) }
+  memory.expect_masked_denied(owner, 0x123, 0x7ff, :damaged)
+  memory.store_masked(owner, 0, 0x123, 0xfff)
+  expect memory.load(owner, 0) == Loaded { data: 0x123 }
+}
+
+test "a masked store panics exactly when an argument doesn't fit, even with a stale handle" {
+  (block, tag, offset) = (each(-1, 0, 1), each(-1, 0, 1, 7, 8), each(-1, 0, 3, 4))
+  (data, mask) = (u64(each(0xfff, 0x1000)), u64(each(0xff, 0xfff, 0x1000)))
+  fits = block == 0 and 0 <= tag < 8 and 0 <= offset < 4 and data < 0x1000 and mask < 0x1000
+  sim.allow_panics(1)
+  expect panics(() => {
+    var memory = Memory.new(Code.new(12, 6, 3), 1, 4) catch _ { return }
+    _ = memory.allocate() catch _ { return }
+    memory.store_masked(handle(block, tag), offset, data, mask) catch _ {}
+  }) != fits
+}
