@@ -156,11 +156,15 @@ fn Memory.is_same_as(self, other: Memory) -> Bool {
   @words == other.words and @free_blocks == other.free_blocks and @in_use == other.in_use
 }
 
-// Expects a load, a store and a free to be denied, and to change nothing.
+// Expects a load, both kinds of store and a free to be denied, and to change nothing.
 fn Memory.expect_denied(edit self, denied: Handle, offset: Int, denial: Denial) {
   before = copy self
   expect @load(denied, offset) fails e and e == denial
   expect @store(denied, offset, 1) fails e and e == denial
+  for mask in [0, 0xff, @code.max_data] {
+    expect @store_masked(denied, offset, 1, mask) fails e and e == denial
+  }
+
   expect @free(denied) fails e and e == denial
   expect @is_same_as(before)
 }
@@ -286,10 +290,12 @@ test "with one flip at most in a block, only its owner can use it, and always ca
     }
 
     if not is_in_use { continue }
-    var storing = copy memory, freeing = copy memory
+    var storing = copy memory, masking = copy memory, freeing = copy memory
     expect memory.load(handle(0, tag), 0) == Loaded { data: 5678, repaired_bit: Size.of(bit) }
     expect storing.store(handle(0, tag), 0, 9) succeeds
     expect storing.load(handle(0, tag), 0) == Loaded { data: 9 }
+    expect masking.store_masked(handle(0, tag), 0, 0xff, 0xff) succeeds
+    expect masking.load(handle(0, tag), 0) == Loaded { data: 5887 }
     expect freeing.free(handle(0, tag)) succeeds
   }
 }
@@ -306,6 +312,7 @@ test "with a flip in each word, a wrong tag gets nothing, and a scrub harms nobo
       if tag == new_handle.tag { continue }
       expect memory.load(handle(0, tag), 0) fails _
       expect memory.store(handle(0, tag), 1, 9) fails _
+      expect memory.store_masked(handle(0, tag), 1, 9, 0xff) fails _
       expect memory.free(handle(0, tag)) fails _
       expect memory.is_same_as(damaged)
     }
@@ -407,4 +414,26 @@ test "a masked store panics exactly when an argument doesn't fit, even with a st
     _ = memory.allocate() catch _ { return }
     memory.store_masked(handle(block, tag), offset, data, mask) catch _ {}
   }) != fits
+}
+
+test "with a full mask, a masked store is a store, for every tag and every two flips" {
+  var start = Memory.new(Code.new(12, 6, 3), 1, 2)
+  start.store(start.allocate(), 0, 0xabc)
+  (first, second_offset) = (each(0..18), each(0, 1))
+  for second in 0..18 {
+    var damaged = copy start
+    damaged.flip(0, 0, first)
+    damaged.flip(0, second_offset, second)
+    for tag in 0..8 {
+      var whole = copy damaged, masked = copy damaged
+      expect denial_of(() => masked.store_masked(handle(0, tag), 0, 0x123, 0xfff))
+        == denial_of(() => whole.store(handle(0, tag), 0, 0x123))
+      expect masked.is_same_as(whole)
+    }
+  }
+}
+
+fn denial_of(call: fn() fails Denial) -> Denial? {
+  call() catch denial { return denial }
+  none
 }

@@ -12,10 +12,14 @@ type Block = Int where 0 <= it < block_count
 type Few = Int where 0 <= it <= 3
 type Steps = List<Step> where it.size <= max_steps
 
+// A mask that's drawn bit by bit would seldom be full, or nearly so.
+type Mask = bits(u64) | all | all_but(u8)
+
 type Step =
   | allocate
   | load(Block, Few, Few)
   | store(Block, Few, Few, u64)
+  | store_masked(Block, Few, Few, u64, Mask)
   | free(Block, Few)
   | flip(Block, Few, u8)
   | flip_every_word(Block, u8)
@@ -65,6 +69,31 @@ fn Plain.store(edit self, block: Int, tag: Int, offset: Int, data: u64) -> Answe
   @blocks[block][offset] = @code.encode(data, tag)
   :done
 }
+
+fn Plain.store_masked(
+  edit self,
+  block: Int,
+  tag: Int,
+  offset: Int,
+  data: u64,
+  mask: u64,
+) -> Answer {
+  data_bits = @code.shape.data_bits
+  if mask.count_ones() == data_bits { return @store(block, tag, offset, data) }
+  loaded = @load(block, tag, offset)
+  if loaded is :denied(_) { return loaded }
+
+  var word = @blocks[block][offset]
+  for bit in 0..data_bits {
+    if is_set(mask, bit) and is_set(word.data, bit) != is_set(data, bit) {
+      word = @code.flip(word, bit)
+    }
+  }
+
+  @store(block, tag, offset, word.data)
+}
+
+fn is_set(bits: u64, at: Int) -> Bool { (bits >> at) % 2 == 1 }
 
 fn Plain.free(edit self, block: Int, tag: Int) -> Answer {
   if @denial(block, tag, none) is some(denial) { return :denied(denial) }
@@ -123,6 +152,17 @@ fn take_step(edit real: Memory, edit plain: Plain, step: Step) {
       (handle, data) = (Handle { block, tag: tag % tags }, noise & real.code.max_data)
       answer = done_or_denied(() => real.store(handle, offset % size, data))
       expect answer == plain.store(block, handle.tag, offset % size, data)
+    }
+    :store_masked(block, tag, offset, noise, kind) => {
+      (handle, data) = (Handle { block, tag: tag % tags }, noise & real.code.max_data)
+      mask = real.code.max_data & match kind {
+        :bits(bits) => bits
+        :all => u64.max_value()
+        :all_but(bit) => ~(u64(1) << (Int(bit) % real.code.shape.data_bits))
+      }
+
+      answer = done_or_denied(() => real.store_masked(handle, offset % size, data, mask))
+      expect answer == plain.store_masked(block, handle.tag, offset % size, data, mask)
     }
     :free(block, tag) => {
       answer = done_or_denied(() => real.free(Handle { block, tag: tag % tags }))
