@@ -228,13 +228,50 @@ pub fn Memory.store_masked(edit self, handle: Handle, offset: Int, data: u64, ma
   require @fits(handle), 0 <= offset < @words_per_block
   require data <= @code.max_data, mask <= @code.max_data
 
+  spec denial = (old self).word_denial(handle, offset)
+  spec reading = (old @code).decode((old self).word(handle.block, offset), handle.tag)
+  claim never panics
+  claim succeeds
+    == (denial is none and (mask == @code.max_data or reading is :clean(_) | :repaired(_, _)))
+  claim if fails why { why == (denial else :damaged) and identical(self, old self) }
+  claim if succeeds {
+    stored = @word(handle.block, offset).data
+    @is_rewrite_of(old self, handle.block, offset, @code.encode(stored, handle.tag))
+      and if mask == @code.max_data { stored == data }
+  }
+
+  claim if succeeds and reading is :clean(found) | :repaired(found, _) {
+    is_merge_of(@word(handle.block, offset).data, found, data, mask)
+  }
+
+  // A wrong tag changes nothing, and a flip never gets into the owner's data.
+  claim if (old self).has_wrong_tag(handle) { fails }
+  claim if (old self).is_sound_for(handle) { succeeds }
+  claim every written: u64 {
+    if succeeds and (old self).holds(handle, offset, written) {
+      is_merge_of(@word(handle.block, offset).data, written, data, mask)
+    }
+  } by {
+    a_held_word_is_read(old @code, (old self).word(handle.block, offset), written, handle.tag)
+  }
+
+  proof only_the_owner_gets_in(self, handle, offset)
+
   // A flip has to be repaired first, or the new check bits would hide it for good.
-  kept = match @check_word(handle, offset) {
-    :clean(found) | :repaired(found, _) => found & ~mask
+  before = match @check_word(handle, offset) {
+    :clean(found) | :repaired(found, _) => found
     :wrong_tag(_) | :uncorrectable => if mask == @code.max_data { 0 } else { fail :damaged }
   }
 
-  @write(handle.block, offset, @code.encode(kept | (data & mask), handle.tag))
+  @write(handle.block, offset, @code.encode(merge(@code, before, data, mask), handle.tag))
+}
+
+fn merge(code: Code, before: u64, data: u64, mask: u64) -> u64 {
+  proved require before <= code.max_data, data <= code.max_data
+  claim result <= code.max_data and is_merge_of(result, before, data, mask)
+  claim if mask == code.max_data { result == data }
+
+  (before & ~mask) | (data & mask)
 }
 
 // Clears the block under the next tag, and queues it last. After `tag_count` frees of a block, an

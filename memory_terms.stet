@@ -90,6 +90,13 @@ pub spec fn Loaded.reports(self, reading: Reading) -> Bool {
   }
 }
 
+// Whether some bits agree with `data` wherever the mask is set, and with `before` everywhere else.
+pub spec fn is_merge_of(bits: u64, before: u64, data: u64, mask: u64) -> Bool {
+  opaque
+
+  ((bits ^ data) & mask) == 0 and ((bits ^ before) & ~mask) == 0
+}
+
 // Whether each of a block's words is 0 under a tag, with no flip.
 pub spec fn Memory.is_cleared(self, block: Int, tag: Int) -> Bool {
   require 0 <= block < @block_count, 0 <= tag < @code.tag_count()
