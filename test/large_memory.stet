@@ -3,6 +3,8 @@
 import parity_tags { Code }
 import parity_tags/memory { Handle, Loaded, Memory, Scrubbed }
 
+const top_byte: u64 = 0xff00_0000_0000_0000
+
 fn check(is_true: Bool, rule: Str) {
   if not is_true { panic("{rule}") }
 }
@@ -35,6 +37,11 @@ fn use_every_block(edit ram: Memory) {
     handle = Handle { block, tag: 0 }
     loaded = ram.load(handle, last)
     check(loaded == Loaded { data: u64(block), repaired_bit: block % 80 }, "a word was lost")
+
+    // The block's number fits below the top byte.
+    ram.flip(block, last, block % 80)
+    ram.store_masked(handle, last, u64.max_value(), mask: top_byte)
+    check(ram.load(handle, last) == Loaded { data: u64(block) | top_byte }, "a bit was lost")
     ram.free(handle)
   }
 }

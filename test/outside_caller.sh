@@ -79,6 +79,13 @@ fn free_with_a_wrong_tag(edit ram: Memory, handle: Handle) {
   ram.free(handle)
 }
 
+fn clear_lowest_bit(edit ram: Memory, handle: Handle) {
+  require ram.fits(handle)
+  claim if (old ram).is_sound_for(handle) { succeeds }
+
+  ram.store_masked(handle, 0, 0, mask: 1)
+}
+
 fn scrub_harmlessly(edit ram: Memory) -> Int {
   claim memory.keeps_contents(ram.code, ram.block(0), (old ram).block(0))
 
@@ -89,6 +96,7 @@ fn main() {
   code = Code.new(64, 8, 4)
   var ram = Memory.new(code, 2, 4)
   Console.print("{store_flip_and_load(edit ram, 1234, 17) else 0} {scrub_harmlessly(edit ram)}")
+  clear_lowest_bit(edit ram, Handle { block: 0, tag: 0 })
   free_with_a_wrong_tag(edit ram, Handle { block: 0, tag: 1 })
   Console.print("{read_after_a_flip(code, 1234, 5, 17)} {tally_both(code)}")
 }
