@@ -130,11 +130,13 @@ For every code that's built, and any data and tag (promises.stet and parity_tags
 - A read with a wrong tag and one flip is either `repaired` or `uncorrectable`.
 - `encode` and `decode` never allocate, and never panic on arguments that fit.
 
-For every memory (memory.stet and ownership.stet, in the terms of memory_terms.stet):
-- If a block was written under one tag and has one flip at most in each word, a load, a store or a free with any other tag fails and changes nothing. A scrub leaves each of its words as it was, or else as it was written.
-- If a block is in use and has one flip at most in all, its owner can store and free, and loads the data that the word was written with. A store changes only its own word, and an allocation or a free only its own block's words.
+For every memory (memory.stet, ownership.stet and proved.stet, in the terms of memory_terms.stet):
+- If a block was written under one tag and has one flip at most in each word, a load, a store (masked or not) or a free with any other tag fails and changes nothing. A scrub leaves each of its words as it was, or else as it was written.
+- If a block is in use and has one flip at most in all, its owner can store, under any mask or none, and free, and loads the data that the word was written with. A store changes only its own word, and an allocation or a free only its own block's words.
+- A masked store changes no other word, and one that fails changes nothing. If it goes ahead on a word that was written under its tag and has one flip at most, the word then reads clean, with the given data inside the mask and the data that was written outside it.
+- With every data bit in the mask, a masked store gives the same answer as a store, and leaves the same words, queue and blocks in use.
 - The owner that's found is the one tag with the lowest score, and there's none just when tags tie.
-- However damaged the memory is, `allocate`, `load`, `store`, `free` and `scrub` answer and change it just as the table and the four checks above say. They never panic on arguments that fit, and a block that's in use is never allocated.
+- However damaged the memory is, `allocate`, `load`, `store`, `store_masked`, `free` and `scrub` answer and change it just as the table and the four checks above say. They never panic on arguments that fit, and a block that's in use is never allocated.
 - `Memory.new` refuses just what's listed above, and gives a true reason. For one-word blocks, that's when some data, tag and flip would read as a repair with a wrong tag.
 
 About the widths (shape.stet, limit.stet and widening.stet):
