@@ -127,23 +127,28 @@ For every code that's built, and any data and tag (promises.stet and parity_tags
 - A word holds just its data and its `check_bits` check bits.
 - `encode` multiplies the data and the tag by `stored_columns` and `tag_columns`, and `decode` answers as those columns say, however damaged the word is. It only names a flip or a tag that would have left exactly that word, and only says `uncorrectable` if there's none.
 - With the right tag, two flipped bits never return data, if `data_bits + check_bits <= 2^(check_bits - 1)`.
-- A read with a wrong tag and one flip is either `repaired` or `uncorrectable`.
+- A read with a wrong tag and one flip is never `clean` or `wrong_tag`. It can still be `repaired`, with wrong data.
 - `encode` and `decode` never allocate, and never panic on arguments that fit.
 
 For every memory (memory.stet, ownership.stet and proved.stet, in the terms of memory_terms.stet):
-- If a block was written under one tag and has one flip at most in each word, a load, a store (masked or not) or a free with any other tag fails and changes nothing. A scrub leaves each of its words as it was, or else as it was written.
-- If a block is in use and has one flip at most in all, its owner can store, under any mask or none, and free, and loads the data that the word was written with. A store changes only its own word, and an allocation or a free only its own block's words.
-- A masked store changes no other word, and one that fails changes nothing. If it goes ahead on a word that was written under its tag and has one flip at most, the word then reads clean, with the given data inside the mask and the data that was written outside it.
+- Take a block that was written under one tag, and has one flip at most in each word. A load, a store (masked or not) or a free with any other tag fails, and changes nothing. A scrub either leaves each word alone, or puts it back as it was written.
+- If a block is in use, and the whole block has one flip at most, its owner's loads give the data that was written, and its stores (masked or not) and its free go ahead.
+- A store (masked or not) changes no other word, and one that fails changes nothing. An allocation or a free changes no other block's words.
+- If a masked store goes ahead on a word that was written under its tag and has one flip at most, the word then reads clean. The bits in the mask hold the given data, and the rest hold what was written before, without the flip.
 - With every data bit in the mask, a masked store gives the same answer as a store, and leaves the same words, queue and blocks in use.
 - The owner that's found is the one tag with the lowest score, and there's none just when tags tie.
 - However damaged the memory is, `allocate`, `load`, `store`, `store_masked`, `free` and `scrub` answer and change it just as the table and the four checks above say. They never panic on arguments that fit, and a block that's in use is never allocated.
-- `Memory.new` refuses just what's listed above, and gives a true reason. For one-word blocks, that's when some data, tag and flip would read as a repair with a wrong tag.
+- `Memory.new` refuses just what's listed above, and gives a true reason. It refuses one-word blocks just when the code can take a wrong tag and one flip for a repair.
+
+With more flips than those rules allow, the calls still follow the table, but that doesn't keep data safe. At 64 data bits, 8 check bits and 4 tag bits:
+- Three flips in a word can pass for one. A load, a masked store or a scrub then writes back wrong data, which reads clean from then on. With 7 check bits, two flips can do that.
+- A two-word block has no owner after any one flip in each word, or after some pairs of flips in one word. Even a store to a damaged word then fails. A third flip can make a stale tag the owner.
 
 About the widths (shape.stet, limit.stet and widening.stet):
 - Widths that are in range are refused exactly when `data_bits + check_bits + 2^tag_bits > 2^check_bits`.
-- No matrix with such widths could do the job. Whatever its columns, some flip or wrong tag would look like a clean read, or like a flip that didn't happen.
+- No matrix could do the job with widths that are refused for that reason. Whatever its columns, some flip or wrong tag would look like a clean read, or like a flip that didn't happen.
 - A `Refusal` names something that's really wrong with the widths, and `tag_too_wide` holds the widest tag that fits. `report` and `per_tag_bit` refuse just the widths that `widest_tag` does.
-- The widths decide the matrix, and a wider tag just adds columns to it. The same data and tag give the same word under both. The only reading that can change is `uncorrectable`, and it can only become `wrong_tag`.
+- The widths decide the matrix, and a wider tag just adds columns to it. So widening the tag doesn't change the word that some data and a tag give. The only reading that it can change is `uncorrectable`, which can become `wrong_tag`.
 
 About the costs (costs.stet and exact.stet):
 - `tally_flips`, `tally_stale_reads` and each row of `per_tag_bit` give just the counts that you'd get by really flipping every set of bits and reading the word, for any data and any owner's tag. A row's `lost` is the drop in `uncorrectable` from the row before.
