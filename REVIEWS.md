@@ -24,3 +24,32 @@ All of it ran in a program that adds the package, as a user's would.
 - The totals and the `clean` and `repaired` counts in 219 rows of `per_tag_bit`, against counting every set of 1 to 3 columns.
 - Widths, sizes and numbers of flips at their limits and far beyond them, both of README.md's examples, and the largest memories and report.
 - The times of loads and scrubs on a million words, changing the block's size, the code and the damage in turn.
+
+## 2027-01-09, second review, at 68e8028
+No new bug. The code hasn't changed since the first review, so its slow loads and its six gaps are still open.
+
+### For the owner to decide
+These follow the rules as they're written, and are numbered on from the first review's. Unless it says otherwise, a case is at 64/8/4.
+
+7. **In a `Memory`, a wider tag loses data, and the report doesn't show it.** README.md says that "a tag bit costs diagnoses, and not data", which is true of single words. But more tags mean more ties. With one random flip in each word, which the bare code would repair, this many of 10,000 blocks had no owner:
+
+   | Words in a block | 64/8/1 | 64/8/2 | 64/8/4 | 64/8/7 |
+   |-|-|-|-|-|
+   | 4 | 21 | 1,898 | 7,769 | 10,000 |
+   | 8 | 0 | 168 | 1,227 | 7,324 |
+   | 16 | 0 | 1 | 14 | 209 |
+
+   If it's the same bit in every word, even 512 words don't help. Each of the 72 bits then leaves no owner, from 64/8/2 to 64/8/7. README.md only gives examples with two words. Should it warn of this where a designer chooses the widths?
+8. **Free blocks are lost for good, and nothing says so.** Make 3 blocks of 512 words, and flip bit 7 in every word. One `allocate` sets all three aside, and answers `full`, though none was ever in use. Flip the bits back. A scrub now lists no block, and `allocate` still answers `full`. No call tells a block that was set aside from one in use, so it looks like a leak in the simulated program. Should the memory list them?
+9. **A freed handle can come back at the very next allocation.** With one block of 2 words, allocate (0, 0) and free it. Flip bits 7 and 59 of word 0, and bit 7 of word 1. `allocate` returns (0, 0) again, and not (0, 1), and clears the evidence. The old handle then loads the new owner's 5678 with no repair, and can free the block. This is gap 3's damage, in a free block.
+10. **Two flips in every word can hide from a scrub.** In a reused block of 512 words, with 5678 in word 0, flip bits 7 and 59 of every word. A scrub repairs nothing and lists no block. The new handle is `stale`, and the old one loads 576460752303429294 with no repair. So an empty list doesn't show that a memory is sound.
+11. **One memory takes another's handles.** Make two memories, and allocate a block in each. Both handles are (0, 0), so the first loads the second's data and frees its block. Every block starts at tag 0, so a wrong block number gets through in the same way until blocks are reused. README.md's limits don't mention it.
+12. **Two of README.md's "up to" figures can be passed.** 16,777,216 one-word blocks at 64/16/8 took about 400 MB, and not 260 MB, when a scrub listed them all as damaged. At 64/16/15, with 3 to 6 words in a block and a random flip in each word, a scrub of a million words took 1.5 to 1.9 s (once 2.5 s), and not 1.5 s. `allocate` can be as slow, which README.md doesn't say: with bit 7 flipped in every word of 8,388,608 two-word blocks, one call took 17 s to answer `full`.
+
+### What was tried
+- Every cell of the report, up to 4 flips, for all 739 pairs of widths (7,784 rows). All agreed with a model in Python that counts by a Walsh-Hadamard transform of the columns. In each code, one-word blocks were refused just where the last column isn't 100.00%. One more check bit never lowered the share of double or triple flips that's detected.
+- A released program that adds the package, with 226 arguments at and beyond their limits, up to the ends of Int, and every answer thrown away. It panicked on just those that don't fit.
+- Tags going right round twice, up to 15 bits, with a flip before each allocation and each load. The owner always got its data, and the handle before it was always `stale`.
+- Changing a `Code`'s or a `Memory`'s fields from outside, which doesn't compile, and using a copy of a memory, which is independent.
+- The package's tests as JavaScript (87) and as Wasm (the 78 that can run there), its release, `stet prove deps` from a caller, and the demo. All passed.
+- The time and memory of scrubs and allocations in damaged memories, up to the largest, and of the report at 80 flips.
