@@ -437,3 +437,18 @@ fn denial_of(call: fn() fails Denial) -> Denial? {
   call() catch denial { return denial }
   none
 }
+
+fn Memory.flip_every_word(edit self, block: Int, bit: Int) {
+  for offset in 0..@words_per_block { @flip(block, offset, bit) }
+}
+
+test "a block with a stuck bit has its owner back as soon as one word is clean" {
+  var memory = reused(512)
+  memory.flip_every_word(0, 7)
+  for either in [old_handle, new_handle] { expect memory.load(either, 0) fails :damaged }
+
+  memory.flip(0, 511, 7)
+  expect memory.load(old_handle, 0) fails :stale
+  expect memory.load(new_handle, 0) == Loaded { data: 5678, repaired_bit: 7 }
+  expect memory.load(new_handle, 0) == Loaded { data: 5678 }
+}
