@@ -62,3 +62,20 @@ test "the owner is the plain version's, however a block is damaged" (block: Bloc
 
   expect find_owner(code, words) == plain_owner(code, words)
 }
+
+type Runs = List<(List<u64>, Few, Flips)> where it.size <= 4
+
+test "the owner is the plain version's when words in a row have the same damage" (runs: Runs) {
+  (data_bits, check_bits, tag_bits) = each((64, 8, 1), (64, 8, 4), (64, 7, 5), (3, 4, 2))
+  code = Code.new(data_bits, check_bits, tag_bits)
+  var words = List<Word>()
+  for (noises, tag, flips) in runs {
+    for noise in noises {
+      var word = code.encode(noise & code.max_data, tag % code.tag_count())
+      for bit in flips { word = code.flip(word, Int(bit) % code.stored_bits()) }
+      words.push(word)
+    }
+  }
+
+  expect find_owner(code, words) == plain_owner(code, words)
+}
