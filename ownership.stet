@@ -8,6 +8,7 @@ must only panic explicitly
 
 part proofs/votes
 
+import ./matrix
 import ./parity_tags { Code, Word }
 
 // A block's owner, by the rule.
@@ -53,11 +54,20 @@ pub fn find_owner(code: Code, words: [Word]) -> Int? {
   proved require all_fit(code, words), code.tag_count() >= 2
   claim result == owner_of(code, words)
 
-  // One word gives any two tags 2 or more between them. So a tag that averages less than 1 beats
-  // all the rest, which settles nearly every block.
-  if first_clean_tag(code, words) is some(tag) and score_of(code, words, tag) < words.size {
-    proof a_low_score_wins(code, words, tag)
-    return tag
+  match survey(code, words) {
+    // One word gives any two tags 2 or more between them. So a tag that averages less than 1 beats
+    // all the rest, which settles nearly every block.
+    :first_clean(tag) => if score_of(code, words, tag) < words.size {
+      proof a_low_score_wins(code, words, tag)
+      return tag
+    }
+    // A word's scores depend only on its syndrome, so here one word speaks for the block.
+    :damaged_alike => {
+      owner = sole_repairer(code, words[0])
+      proof the_sole_repairer_owns(code, words, owner)
+      return owner
+    }
+    :damaged_differently => {}
   }
 
   votes = count_votes(code, words)
@@ -83,15 +93,61 @@ fn clean_tag(code: Code, word: Word) -> Int? {
   }
 }
 
-fn first_clean_tag(code: Code, words: [Word]) -> Int? {
-  proved require all_fit(code, words)
-  claim if result is some(tag) { 0 <= tag < code.tag_count() }
+type Survey =
+  | first_clean(Int)  // The tag of the first word that's clean with any.
+  | damaged_alike     // No word is clean, and all have one syndrome, as a stuck bit leaves them.
+  | damaged_differently
 
-  for word in words {
-    if clean_tag(code, word) is some(tag) { return tag }
+fn survey(code: Code, words: [Word]) -> Survey {
+  proved require all_fit(code, words)
+  claim if result is :first_clean(tag) { 0 <= tag < code.tag_count() }
+  claim if result is :damaged_alike { are_damaged_alike(code, words) }
+
+  var are_alike = false, previous: u16 = 0
+  for at, word in words {
+    invariant if are_alike {
+      are_damaged_alike(code, words[..at]) and previous == code.matrix_syndrome(words[0], 0)
+    }
+
+    syndrome = code.syndrome(word, 0)
+    if are_alike and syndrome == previous { continue }
+    if clean_tag(code, word) is some(tag) { return :first_clean(tag) }
+    are_alike = at == 0
+    previous = syndrome
   }
 
-  none
+  if are_alike { :damaged_alike } else { :damaged_differently }
+}
+
+// Returns the tag that reads a word as repaired, unless none does or several do.
+fn sole_repairer(code: Code, word: Word) -> Int? {
+  proved require code.fits(word)
+  claim repairs_alone(code, word, result)
+
+  var found: Int? = none
+  for bit in 0..code.stored_bits() {
+    invariant if found is some(tag) { 0 <= tag < code.tag_count() }
+    invariant every tag in 0..code.tag_count() {
+      (found == tag) == (0 <= repaired_bit(code, word, tag) < bit)
+    }
+
+    prove every tag in 0..code.tag_count() {
+      (word_score(code, code.flip(word, bit), tag) == 0) == (repaired_bit(code, word, tag) == bit)
+    } by {
+      a_repair_is_a_flip_from_clean(code, word, tag, bit)
+    }
+
+    tag = clean_tag(code, code.flip(word, bit)) else continue
+    if found is some(rival) {
+      prove rival != tag and word_score(code, word, rival) == 1 and word_score(code, word, tag) == 1
+      return none
+    }
+
+    found = tag
+  }
+
+  prove every tag in 0..code.tag_count() { (found == tag) == (word_score(code, word, tag) == 1) }
+  found
 }
 
 fn score_of(code: Code, words: [Word], tag: Int) -> Int {

@@ -269,7 +269,7 @@ pub spec fn Code.bit_at(self, word: Word, at: Int) -> Bool {
 }
 
 // The xor of the check bits that a word has, and those that its data and this tag would give it.
-inline fn Code.syndrome(self, word: Word, tag: Int) -> u16 {
+internal inline fn Code.syndrome(self, word: Word, tag: Int) -> u16 {
   require 0 <= tag < @tag_checks.size
   claim if word.check < @verdicts.size { result < @verdicts.size }
   claim result == @matrix_syndrome(word, tag)

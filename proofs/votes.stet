@@ -1,4 +1,4 @@
-// Why counting votes finds the tag with the lowest score.
+// Why counting votes, and each shortcut, finds the tag with the lowest score.
 
 part of ownership
 
@@ -79,6 +79,74 @@ proof fn a_low_score_wins(code: Code, words: [Word], tag: Int) {
     if other != tag { score(code, words, tag) < score(code, words, other) }
   } by {
     two_tags_share_a_block(code, words, tag, other)
+  }
+}
+
+spec fn are_damaged_alike(code: Code, words: [Word]) -> Bool {
+  not words.is_empty()
+    and (every tag in 0..code.tag_count() { word_score(code, words[0], tag) != 0 })
+    and every word in words {
+      code.matrix_syndrome(word, 0) == code.matrix_syndrome(words[0], 0)
+    }
+}
+
+// Whether this is the only tag that repairs a word, or none if every tag that does has a rival.
+spec fn repairs_alone(code: Code, word: Word, repairer: Int?) -> Bool {
+  if repairer is some(tag) {
+    0 <= tag < code.tag_count() and every other in 0..code.tag_count() {
+      (word_score(code, word, other) == 1) == (other == tag)
+    }
+  } else {
+    every tag in 0..code.tag_count() {
+      word_score(code, word, tag) != 1
+        or any other in 0..code.tag_count() { other != tag and word_score(code, word, other) == 1 }
+    }
+  }
+}
+
+proof fn the_syndrome_scores(code: Code, word: Word, other: Word, tag: Int) {
+  require code.fits(word), code.fits(other), 0 <= tag < code.tag_count()
+  require code.matrix_syndrome(word, 0) == code.matrix_syndrome(other, 0)
+  claim word_score(code, word, tag) == word_score(code, other, tag)
+
+  matrix.product_of_zero(code.tag_columns)
+  prove code.matrix_syndrome(word, tag) == code.matrix_syndrome(other, tag)
+  parity_tags.the_syndrome_decides(code, word, tag)
+  parity_tags.the_syndrome_decides(code, other, tag)
+}
+
+proof fn alike_words_score_alike(code: Code, words: [Word], tag: Int) {
+  require all_fit(code, words), are_damaged_alike(code, words), 0 <= tag < code.tag_count()
+  claim score(code, words, tag)
+    == if word_score(code, words[0], tag) == 1 { words.size } else { 2 * words.size }
+
+  prove every word in words {
+    word_score(code, word, tag) == word_score(code, words[0], tag)
+  } by {
+    the_syndrome_scores(code, word, words[0], tag)
+  }
+}
+
+proof fn the_sole_repairer_owns(code: Code, words: [Word], repairer: Int?) {
+  require all_fit(code, words), are_damaged_alike(code, words), code.tag_count() >= 2
+  require repairs_alone(code, words[0], repairer)
+  claim if repairer is some(tag) { owns(code, words, tag) }
+  claim if repairer is none {
+    every tag in 0..code.tag_count() { not owns(code, words, tag) }
+  } by {
+    prove every tag in 0..code.tag_count() { not owns(code, words, tag) } by {
+      // A tag that can't repair the words does no better than any other.
+      spec other = if tag == 0 { 1 } else { 0 }
+      prove word_score(code, words[0], tag) == 1
+        or score(code, words, other) <= score(code, words, tag)
+    }
+  }
+
+  prove every tag in 0..code.tag_count() {
+    score(code, words, tag)
+      == if word_score(code, words[0], tag) == 1 { words.size } else { 2 * words.size }
+  } by {
+    alike_words_score_alike(code, words, tag)
   }
 }
 
