@@ -8,7 +8,7 @@
 2. With the right tag, any one flipped bit is repaired, whether it's a data bit or a check bit.
 3. With undamaged data, a wrong tag is always caught, and is never mistaken for a repairable flip.
 4. A tag width is refused exactly when no parity matrix could keep rules 2 and 3.
-5. The tag isn't stored: a word holds its data bits and its check bits, and nothing else. A memory keeps its words and which blocks are free, and no tag.
+5. The tag isn't stored: a word holds its data bits and its check bits, and nothing else. A memory keeps its words and which blocks are free, and no tag. Every call answers by the words as they are at that moment.
 6. The report's numbers are exact counts of what reads really answer.
 7. In a memory with one flip at most in each word, a handle with the wrong tag never gets data and never changes the memory, and a scrub changes nobody's data or tag.
 8. With one flip at most in a block, its owner always loads what was last stored in each bit, and can store, with or without a mask, and free.

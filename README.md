@@ -4,7 +4,7 @@ A Stet package that folds an ownership tag into a memory word's check bits, so t
 
 The tag has its own columns in the parity matrix. It takes part in the check bits, and is then thrown away. Each read supplies the tag that it expects, and one table lookup classifies any mismatch.
 
-Add this folder to your project with `stet add DIR ecc/parity_tags`. It has a whole memory of blocks, and the code for single words that the memory is built on.
+Add this folder to your project with `stet add DIR ecc/parity_tags`. It has a whole memory of blocks, and the code for single words that the memory is built on. Below, widths such as 64/8/4 are data, check and tag bits.
 
 ## A memory of blocks
 ```stet
@@ -164,10 +164,23 @@ The search for the matrix isn't proved to succeed. Every `Code.new` checks that 
 - If `data_bits + check_bits <= 2^(check_bits - 1)`, no matrix whose stored columns have odd weight and whose tag columns have even weight blames fewer double flips on the tag. That's tried in every such code. Other kinds of matrix can blame fewer.
 - That an argument which doesn't fit panics.
 - That a whole run of calls on a memory gives the same answers and words as a plain one that scores every tag (plain_memory.tests). The proofs are about one call at a time.
-- That the codes which refuse one-word blocks are those whose last column in the report isn't 100.00%, and the time that a scrub takes.
+- That the codes which refuse one-word blocks are those whose last column in the report isn't 100.00%, and the time that a load, a store or a scrub takes.
 - The message of each `Refusal` and `Denial`, and of `Full`.
 
 ## Speed
-bench/main.stet times a memory of a million words. On one core of an AMD EPYC, a write or a clean read takes 2 to 3 ns, and a repair 3 to 4 ns. With 16 check bits, building a code takes about 1 ms, and the report 0.2 s. The report counts afresh for each number of flips, so with `max_flips` at 80 it takes about 20 s.
+bench/main.stet times a code over a million words. On one core of an AMD EPYC, an `encode` or a clean `decode` takes 2 to 3 ns, and one that repairs 3 to 4 ns. With 16 check bits, building a code takes about 1 ms, and the report 0.2 s. The report counts afresh for each number of flips, so with `max_flips` at 80 it takes about 20 s.
 
-test/large_memory.stet times a scrub. With 15 tag bits, a million words with a flip in every eighth take about 10 ms. A block in which no word is clean is far slower, so with a flip in every word they take up to 1.5 s. The largest memory takes up to about 260 MB.
+It also times a memory's loads. One whose word reads clean reads no other. Any other load has to find the block's owner, which takes longest in the largest blocks. These times are for 512 words, on one core of an Intel Xeon, and were up to twice as long while the machine was busy.
+
+| The block's damage | 64/8/4 | 64/16/15 |
+|-|-|-|
+| None, with a stale handle | 1.2 µs | 1.2 µs |
+| The same bit flipped in every word | 1.2 µs | 1.2 µs |
+| A random flip in each word | 0.14 ms | 0.4 ms |
+| Nine random flips in each word | 0.14 ms | 0.9 ms |
+
+**A memory's slowest load takes about 1 ms.** That's the last cell, where the words are all damaged differently and none is clean. A load that fails repairs nothing, so the next is as slow, and a million would take a quarter of an hour. A store, a free and an allocation pay the same to find an owner, and an allocation pays it for each block that it passes over.
+
+Whenever the same bits are flipped in every word, a million loads or stores take under 10 s, and about 2 s in the largest blocks. test/stuck_bits.stet tests that on drawn widths, block sizes and data. If even one word of a block has other damage, and none is clean, that block is as slow as in the last two rows.
+
+test/large_memory.stet times a scrub. With 15 tag bits, a million words with a flip in every eighth take about 10 ms, and no longer with the same bit flipped in every word. With random flips in every word, they take 1.5 to 3 s. The largest memory takes about 260 MB, or 400 MB with a list of all its blocks.

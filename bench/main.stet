@@ -1,8 +1,10 @@
-// Times writes and reads over a memory of a million words, and the work that's done once.
+// Times a code's writes and reads over a million words, the work that's done once, and a memory's
+// loads.
 
 import parity_tags { Code, Word }
 import random
 import parity_tags/costs
+import parity_tags/memory { Handle, Memory }
 
 const word_count = 1 << 20
 const passes = 50
@@ -62,7 +64,45 @@ fn time_code(check_bits: Int, tag_bits: Int) {
   time("  the report", 1, () => u64(costs.report(64, check_bits).size))
 }
 
+// Times loads from a block of the largest size, after some damage to each word. Their tag is stale,
+// so that none of them repairs it.
+fn time_loads(name: Str, code: Code, flips: fn(Int) -> List<Int>) {
+  var ram = Memory.new(code, 1, memory.max_words_per_block)
+  owner = ram.allocate()
+  for offset in 0..ram.words_per_block {
+    for bit in flips(offset) { ram.flip(owner.block, offset, bit) }
+  }
+
+  stale = Handle { ..owner, tag: 1 }
+  time(name, 2000, () => {
+    var denials: u64 = 0
+    for _ in 0..2000 {
+      _ = ram.load(stale, 0) catch _ { denials += 1 }
+    }
+
+    denials
+  })
+}
+
+fn time_memory(check_bits: Int, tag_bits: Int) {
+  Console.print("Loads from 512 words, with {check_bits} check bits and {tag_bits} tag bits")
+  code = Code.new(64, check_bits, tag_bits)
+  var rng = random.new(1)
+  time_loads("  no damage", code, _ => [])
+  time_loads("  a stuck bit", code, _ => [7])
+  time_loads("  a flip in each", code, _ => [rng.below(code.stored_bits())])
+
+  // An odd number of flips leaves no word clean, and many of them spread the votes over most tags.
+  time_loads(
+    "  nine flips in each",
+    code,
+    _ => List.filled_by(9, _ => rng.below(code.stored_bits())),
+  )
+}
+
 fn main() {
   time_code(8, 7)
   time_code(16, 15)
+  time_memory(8, 4)
+  time_memory(16, 15)
 }
