@@ -452,3 +452,17 @@ test "a block with a stuck bit has its owner back as soon as one word is clean" 
   expect memory.load(new_handle, 0) == Loaded { data: 5678, repaired_bit: 7 }
   expect memory.load(new_handle, 0) == Loaded { data: 5678 }
 }
+
+test "a wider tag loses a block that a narrower one would repair" {
+  tag_bits = each(1, 2, 4)
+  var memory = Memory.new(Code.new(64, 8, tag_bits), 1, 4)
+  owner = memory.allocate()
+  expect owner == handle(0, 0)
+  memory.store(owner, 0, 5678)
+  for offset, bit in [10, 20, 30, 40] { memory.flip(0, offset, bit) }
+  if tag_bits == 1 {
+    expect memory.load(owner, 0) == Loaded { data: 5678, repaired_bit: 10 }
+  } else {
+    expect memory.load(owner, 0) fails :damaged
+  }
+}
