@@ -48,7 +48,7 @@ A load, a store (masked or not) and a free check the handle first, in this order
 
 Its limits:
 - **Tags come round again.** After `code.tag_count()` frees of a block, an old handle is as good as the new one.
-- **A flip in every word can leave a block with no owner.** At 64 data bits, 8 check bits and 4 tag bits, bit 7 in both words of a two-word block does that. Nobody can then load, store or free it, and a scrub lists it but can't repair it. Scrub often enough that flips don't pile up.
+- **A flip in every word can leave a block with no owner.** At 64 data bits, 8 check bits and 4 tag bits, bit 7 in both words of a two-word block does that. Nobody can then load, store or free it, and a scrub lists it but can't repair it. Scrub often enough that flips don't pile up. A wider tag and a smaller block make this far more likely, so read [what they lose](#in-a-memory-a-wider-tag-and-a-smaller-block-lose-data) before you choose them.
 - **Two flips in one word can let a stale handle in.** At those widths, bits 7 and 59 make a word of tag 1 read clean with tag 0. That handle can then load wrong data from the word, and store to it.
 
 demo/main.stet shows a use after a free, a double free, a repair and a scrub. Build it with `stet build demo/main.stet -o tmp/demo`, and run tmp/demo.
@@ -113,10 +113,29 @@ stale + 1 flip: the share of reads with a wrong tag and a flipped bit that get n
 ```
 
 - These are the costs in the matrix that this package builds, and not the least that any matrix could have.
-- A tag bit costs diagnoses, and not data. With the right tag, the errors that it takes from `uncorrectable` become `wrong_tag`, and no more of them return wrong data.
+- The report is about single words. In a single word, a tag bit costs diagnoses, and not data: with the right tag, the errors that it takes from `uncorrectable` become `wrong_tag`, and no more of them return wrong data. **In a `Memory`, a tag bit can cost data too,** as the next table shows.
 - A wrong tag and a flip together are two faults, and may be taken for one flip. That's the last column.
 - Spare check bits make tag bits cheap. With 64 data bits and 16 check bits, the first 8 tag bits cost nothing in double or triple flips.
 - With the right tag, two flips never return data if `data_bits + check_bits <= 2^(check_bits - 1)`. Codes with fewer check bits, such as 64 and 7, keep the promises about one fault, but aren't tuned for more.
+
+### In a memory, a wider tag and a smaller block lose data
+A memory only repairs a word for its block's owner. When no word is clean, more tags and fewer words make a tie more likely, and then the block has no owner. Its data can't be loaded, though each word alone could have been repaired. For example, flip bits 10, 20, 30 and 40 of a four-word block, one in each word. At 64/8/1 the words load with a repair, and at 64/8/2 or 64/8/4 they're `damaged`.
+
+This is the share of blocks that have no owner after one flip in each word:
+
+| Flips | Words in a block | 64/8/1 | 64/8/2 | 64/8/4 | 64/8/7 | 64/16/8 | 64/16/15 |
+|-|-|-|-|-|-|-|-|
+| Random | 2 | 4.9% | 62.6% | 100.0% | 100.0% | 0.0% | 100.0% |
+| Random | 4 | 0.2% | 19.4% | 78.0% | 100.0% | 0.0% | 0.1% |
+| Random | 8 | 0.0% | 1.7% | 11.9% | 73.4% | 0.0% | 0.0% |
+| Random | 16 | 0.0% | 0.0% | 0.1% | 2.0% | 0.0% | 0.0% |
+| Random | 32 | 0.0% | 0.0% | 0.0% | 0.0% | 0.0% | 0.0% |
+| The same bit | 2 | 22.2% | 100.0% | 100.0% | 100.0% | 0.0% | 100.0% |
+| The same bit | 512 | 22.2% | 100.0% | 100.0% | 100.0% | 0.0% | 100.0% |
+
+- test/lost_blocks.stet measures these. Each random figure is from 50,000 blocks, and is rounded, so 0.0% needn't mean never. The last two rows try each stored bit in turn.
+- A larger block helps against random flips, but not against the same bit flipped in every word, as a stuck data line would leave it.
+- So choose the narrowest tag that you can, bearing in mind that fewer tags come round sooner, or add check bits. Where the report's last column is 100.00%, as at 64/16/8, one flip in each word never loses a block.
 
 ## What's proved, and what's tested
 ### Proved
@@ -148,7 +167,7 @@ About the widths (shape.stet, limit.stet and widening.stet):
 - Widths that are in range are refused exactly when `data_bits + check_bits + 2^tag_bits > 2^check_bits`.
 - No matrix could do the job with widths that are refused for that reason. Whatever its columns, some flip or wrong tag would look like a clean read, or like a flip that didn't happen.
 - A `Refusal` names something that's really wrong with the widths, and `tag_too_wide` holds the widest tag that fits. `report` and `per_tag_bit` refuse just the widths that `widest_tag` does.
-- The widths decide the matrix, and a wider tag just adds columns to it. So widening the tag doesn't change the word that some data and a tag give. The only reading that it can change is `uncorrectable`, which can become `wrong_tag`.
+- The widths decide the matrix, and a wider tag just adds columns to it. So widening the tag doesn't change the word that some data and a tag give. The only reading of a single word that it can change is `uncorrectable`, which can become `wrong_tag`.
 
 About the costs (costs.stet and exact.stet):
 - `tally_flips`, `tally_stale_reads` and each row of `per_tag_bit` give just the counts that you'd get by really flipping every set of bits and reading the word, for any data and any owner's tag. A row's `lost` is the drop in `uncorrectable` from the row before.
@@ -162,6 +181,7 @@ The search for the matrix isn't proved to succeed. Every `Code.new` checks that 
 ### Only tested
 - The text of `report`, including which count goes in which cell. test/plain_report.stet works out each number by really flipping the bits, for 11 widths of data and every number of check bits.
 - If `data_bits + check_bits <= 2^(check_bits - 1)`, no matrix whose stored columns have odd weight and whose tag columns have even weight blames fewer double flips on the tag. That's tried in every such code. Other kinds of matrix can blame fewer.
+- How many blocks a wider tag or a smaller block loses.
 - That an argument which doesn't fit panics.
 - That a whole run of calls on a memory gives the same answers and words as a plain one that scores every tag (plain_memory.tests). The proofs are about one call at a time.
 - That the codes which refuse one-word blocks are those whose last column in the report isn't 100.00%, and the time that a load, a store or a scrub takes.
