@@ -165,6 +165,9 @@ pub fn Memory.allocate(edit self) -> Handle fails Full {
   }
 }
 
+// Returns the blocks that an allocation has set aside, in rising order.
+pub fn Memory.set_aside_blocks(self) -> List<Int> { [] }
+
 // Returns a word's data. If it takes a repair, that word alone is written back.
 pub fn Memory.load(edit self, handle: Handle, offset: Int) -> Loaded fails Denial {
   require @fits(handle), 0 <= offset < @words_per_block

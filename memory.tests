@@ -466,3 +466,28 @@ test "a wider tag loses a block that a narrower one would repair" {
     expect memory.load(owner, 0) fails :damaged
   }
 }
+
+test "a block is listed as set aside once an allocation passes it over, and for good" {
+  var memory = Memory.new(Code.new(64, 8, 4), 3, 512)
+  for block in 0..3 { memory.flip_every_word(block, 7) }
+  expect memory.set_aside_blocks() == []
+  expect memory.scrub() == scrubbed(0, [0, 1, 2])
+  expect memory.set_aside_blocks() == []
+  expect memory.allocate() fails Full {}
+  expect memory.set_aside_blocks() == [0, 1, 2]
+
+  for block in 0..3 { memory.flip_every_word(block, 7) }
+  expect memory.scrub() == scrubbed(0, [])
+  expect memory.allocate() fails Full {}
+  expect memory.set_aside_blocks() == [0, 1, 2]
+}
+
+test "the blocks that are set aside are listed in rising order, and one that's in use isn't" {
+  var memory = Memory.new(Code.new(64, 8, 4), 4, 2)
+  for block in 0..4 { expect memory.allocate() == handle(block, 0) }
+  for block in [3, 1, 0] { memory.free(handle(block, 0)) }
+  for block in [1, 2, 3] { memory.flip_every_word(block, 7) }
+  expect memory.allocate() == handle(0, 1)
+  expect memory.set_aside_blocks() == [1, 3]
+  expect memory.scrub() == scrubbed(0, [1, 2, 3])
+}
