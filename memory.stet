@@ -78,6 +78,10 @@ pub type Memory {
   claim @words.size == @block_count * @words_per_block and all_fit(@code, @words)
   // So no block is handed out twice.
   claim are_distinct_and_unused(@free_blocks.items(), @in_use)
+  // Only an allocation sets a block aside, and nothing brings one back.
+  claim every pub method except [allocate] {
+    every block in 0..@block_count { @is_set_aside(block) == (old self).is_set_aside(block) }
+  }
 
 // Builds a memory in which every word is 0 under tag 0, and the blocks are queued in order.
 pub fn Memory.new(take code: Code, block_count: Int, words_per_block: Int) -> Memory fails Refusal {
@@ -149,6 +153,11 @@ pub fn Memory.allocate(edit self) -> Handle fails Full {
       and @differs_only_in(result.block, old self)
   }
 
+  spec passed_over = queue[..first else queue.size]
+  claim every block in 0..@block_count {
+    @is_set_aside(block) == ((old self).is_set_aside(block) or passed_over.has(u32(block)))
+  }
+
   loop {
     invariant are_distinct_and_unused(@free_blocks.items(), @in_use)
     invariant @queue().size <= queue.size and @queue() == queue[queue.size - @queue().size..]
@@ -166,7 +175,17 @@ pub fn Memory.allocate(edit self) -> Handle fails Full {
 }
 
 // Returns the blocks that an allocation has set aside, in rising order.
-pub fn Memory.set_aside_blocks(self) -> List<Int> { [] }
+pub fn Memory.set_aside_blocks(self) -> List<Int> {
+  claim never panics
+  claim result == range_list(0, @block_count).filter(block => @is_set_aside(block))
+
+  // No block goes missing, or is counted twice.
+  claim every block in 0..@block_count {
+    Int(@is_in_use(block)) + Int(@is_queued(block)) + Int(result.has(block)) == 1
+  }
+
+  []
+}
 
 // Returns a word's data. If it takes a repair, that word alone is written back.
 pub fn Memory.load(edit self, handle: Handle, offset: Int) -> Loaded fails Denial {

@@ -57,6 +57,14 @@ pub spec fn Memory.is_in_use(self, block: Int) -> Bool {
   0 <= block < @block_count and @in_use[block]
 }
 
+pub spec fn Memory.is_queued(self, block: Int) -> Bool {
+  0 <= block < @block_count and @queue().has(u32(block))
+}
+
+pub spec fn Memory.is_set_aside(self, block: Int) -> Bool {
+  0 <= block < @block_count and not @is_in_use(block) and not @is_queued(block)
+}
+
 // Whether the handle's tag scores lower on its block than every other.
 pub spec fn Memory.is_owner(self, handle: Handle) -> Bool {
   @fits(handle) and owner_of(@code, @block(handle.block)) == handle.tag

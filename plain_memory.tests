@@ -186,6 +186,7 @@ test "a memory agrees with the plain one, in every answer and every word" (steps
   var plain = Plain { code, blocks, queue: List.filled_by(block_count, block => block) }
   for step in steps {
     take_step(edit real, edit plain, step)
+    expect real.set_aside_blocks() == plain.set_aside.sorted()
     for block, words in plain.blocks {
       for offset, word in words { expect real.word(block, offset) == word }
     }
