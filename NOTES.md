@@ -15,6 +15,7 @@
 9. A repair is written back only under the tag that the block's words show to be its owner.
 10. A masked store changes no other word, and one that answers "stale" or "damaged" changes nothing.
 11. With every data bit in the mask, a masked store answers and changes the memory just as a store does.
+12. Every block is just one of these: in use, queued, or listed as set aside. It joins that list when an allocation passes it over, and stays there for good.
 
 ## Other rules that a user would notice
 - "Undamaged data" includes the check bits. A wrong tag and a flip together can look like one other flip, and with more flips they can look like none. A code's read may then return wrong data.

@@ -28,12 +28,13 @@ fn main() {
 | Call | What it does |
 |-|-|
 | `Memory.new(code, block_count, words_per_block)` | Builds a memory in which every word is 0 under tag 0, and the blocks are queued in order, or fails with a `memory.Refusal`. |
-| `ram.allocate()` | Takes the queue's first block, clears it under its owner's tag, and returns its `Handle`. A block with no owner is set aside for good, and the next is tried. If none is left, it fails with `Full`. |
+| `ram.allocate()` | Takes the queue's first block, clears it under its owner's tag, and returns its `Handle`. A block with no owner is set aside for good, and the next is tried. If none is left, it fails with `Full`, even if no block is in use. |
 | `ram.load(handle, offset)` | Returns the `data`. After a repair, it names the `repaired_bit`, and writes back that word alone. It fails with `damaged` if the word is beyond repair, or reads as another tag's. |
 | `ram.store(handle, offset, data)` | Replaces the word, however damaged it was. |
 | `ram.store_masked(handle, offset, data, mask)` | Replaces the data bits that are set in `mask`, and keeps the rest, after repairing a flip as a load would. It fails with `damaged` if the word is beyond repair, or reads as another tag's, unless the mask is `code.max_data`, which makes it a store. |
 | `ram.free(handle)` | Clears the block under the next tag, going round to 0 after the last, and queues it last. |
 | `ram.scrub()` | Writes back each word that its block's owner reads as repaired, in use or not. It returns the number of `repaired_words` and, in order, the `damaged_blocks`, which have no owner or still hold damage. |
+| `ram.set_aside_blocks()` | Returns the blocks that an allocation has passed over, in rising order, and changes nothing. They stay listed for good, even if their damage goes. Every other block is in use or queued. |
 | `ram.word(block, offset)`, `ram.flip(block, offset, bit)` | Inspect a stored word, and inject a fault, with no handle. |
 
 A memory needs a code with a tag bit, at least one block, 1 to 512 words in a block, and at most 16,777,216 words in all. One-word blocks are refused if the code can take a wrong tag and one flip for a repair, which is wherever the last column of the report below isn't 100.00%. A block, offset, tag, bit, data or mask that doesn't fit panics. `ram.fits(handle)` and `ram.has_word(block, offset)` test first.
@@ -157,6 +158,7 @@ For every memory (memory.stet, ownership.stet and proved.stet, in the terms of m
 - With every data bit in the mask, a masked store gives the same answer as a store, and leaves the same words, queue and blocks in use.
 - The owner that's found is the one tag with the lowest score, and there's none just when tags tie.
 - However damaged the memory is, `allocate`, `load`, `store`, `store_masked`, `free` and `scrub` answer and change it just as the table and the four checks above say. They never panic on arguments that fit, and a block that's in use is never allocated.
+- Every block is just one of these: in use, queued, or listed by `set_aside_blocks`, whose list is in rising order. A block joins it just when an allocation passes it over, and no call takes one off.
 - `Memory.new` refuses just what's listed above, and gives a true reason. It refuses one-word blocks just when the code can take a wrong tag and one flip for a repair.
 
 With more flips than those rules allow, the calls still follow the table, but that doesn't keep data safe. At 64 data bits, 8 check bits and 4 tag bits:
@@ -183,7 +185,7 @@ The search for the matrix isn't proved to succeed. Every `Code.new` checks that 
 - If `data_bits + check_bits <= 2^(check_bits - 1)`, no matrix whose stored columns have odd weight and whose tag columns have even weight blames fewer double flips on the tag. That's tried in every such code. Other kinds of matrix can blame fewer.
 - How many blocks a wider tag or a smaller block loses.
 - That an argument which doesn't fit panics.
-- That a whole run of calls on a memory gives the same answers and words as a plain one that scores every tag (plain_memory.tests). The proofs are about one call at a time.
+- That a whole run of calls on a memory gives the same answers, words and blocks set aside as a plain one that scores every tag (plain_memory.tests). The proofs are about one call at a time.
 - That the codes which refuse one-word blocks are those whose last column in the report isn't 100.00%, and the time that a load, a store or a scrub takes.
 - The message of each `Refusal` and `Denial`, and of `Full`.
 
@@ -203,4 +205,4 @@ It also times a memory's loads. One whose word reads clean reads no other. Any o
 
 Whenever the same bits are flipped in every word, a million loads or stores take under 10 s, and about 2 s in the largest blocks. test/stuck_bits.stet tests that on drawn widths, block sizes and data. If even one word of a block has other damage, and none is clean, that block is as slow as in the last two rows.
 
-test/large_memory.stet times a scrub. With 15 tag bits, a million words with a flip in every eighth take about 10 ms, and no longer with the same bit flipped in every word. With random flips in every word, they take 1.5 to 3 s. The largest memory takes about 260 MB, or 400 MB with a list of all its blocks.
+test/large_memory.stet times a scrub. With 15 tag bits, a million words with a flip in every eighth take about 10 ms, and no longer with the same bit flipped in every word. With random flips in every word, they take 1.5 to 3 s. `set_aside_blocks` looks at every block, so it takes about 0.2 s in the largest memory. That memory takes about 260 MB, or 400 MB with a list of all its blocks.

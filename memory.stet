@@ -174,7 +174,8 @@ pub fn Memory.allocate(edit self) -> Handle fails Full {
   }
 }
 
-// Returns the blocks that an allocation has set aside, in rising order.
+// Returns the blocks that an allocation has set aside, in rising order. They're worked out from the
+// rest, so this takes time in proportion to `block_count`.
 pub fn Memory.set_aside_blocks(self) -> List<Int> {
   claim never panics
   claim result == range_list(0, @block_count).filter(block => @is_set_aside(block))
@@ -184,7 +185,24 @@ pub fn Memory.set_aside_blocks(self) -> List<Int> {
     Int(@is_in_use(block)) + Int(@is_queued(block)) + Int(result.has(block)) == 1
   }
 
-  []
+  var is_accounted_for = copy @in_use
+  for at, block in @free_blocks {
+    invariant is_accounted_for.size == @block_count
+    invariant every other in 0..@block_count {
+      is_accounted_for[other] == (@in_use[other] or @queue()[..at].has(u32(other)))
+    }
+
+    is_accounted_for[block] = true
+  }
+
+  var blocks = List<Int>()
+  for block in 0..@block_count {
+    invariant blocks == range_list(0, block).filter(done => @is_set_aside(done))
+
+    if not is_accounted_for[block] { blocks.push(block) }
+  }
+
+  blocks
 }
 
 // Returns a word's data. If it takes a repair, that word alone is written back.

@@ -46,6 +46,20 @@ fn use_every_block(edit ram: Memory) {
   }
 }
 
+// Leaves every block with no owner, so that one allocation sets them all aside.
+fn set_every_block_aside(edit ram: Memory) {
+  check(ram.set_aside_blocks().is_empty(), "a free block was listed")
+  for block in 0..ram.block_count {
+    for offset in 0..ram.words_per_block { ram.flip(block, offset, 7) }
+  }
+
+  _ = ram.allocate() catch _ {}
+  check(
+    ram.set_aside_blocks() == List.filled_by(ram.block_count, block => block),
+    "a block vanished",
+  )
+}
+
 fn main() {
   // One-word blocks need a narrower tag.
   for (words_per_block, tag_bits) in [(8, 15), (2, 15), (512, 15), (1, 8)] {
@@ -57,5 +71,6 @@ fn main() {
     var ram = Memory.new(Code.new(64, 16, 15), 16_777_216 / words_per_block, words_per_block)
     _ = scrub_every_eighth(edit ram)
     use_every_block(edit ram)
+    set_every_block_aside(edit ram)
   }
 }
