@@ -46,6 +46,9 @@ pub data Handle { block: Int, tag: Int }
 // What a load found, and the position of the bit that it repaired, if one had flipped.
 pub data Loaded { data: u64, repaired_bit: Int? = none }
 
+// The position of the bit that a masked store repaired in its word, if it repaired one.
+pub data Stored { repaired_bit: Int? = none }
+
 // What a scrub did. It lists, in order, the blocks that have no owner or still hold damage.
 pub data Scrubbed { repaired_words: Int, damaged_blocks: List<Int> }
 
@@ -263,7 +266,7 @@ pub fn Memory.store(edit self, handle: Handle, offset: Int, data: u64) fails Den
 
 // Replaces the data bits that are set in the mask, and keeps the rest as a load would give them.
 // Only a mask of every data bit can replace a word that's beyond repair.
-pub fn Memory.store_masked(edit self, handle: Handle, offset: Int, data: u64, mask: u64)
+pub fn Memory.store_masked(edit self, handle: Handle, offset: Int, data: u64, mask: u64) -> Stored
     fails Denial {
   require @fits(handle), 0 <= offset < @words_per_block
   require data <= @code.max_data, mask <= @code.max_data
@@ -304,6 +307,7 @@ pub fn Memory.store_masked(edit self, handle: Handle, offset: Int, data: u64, ma
   }
 
   @write(handle.block, offset, @code.encode(merge(@code, before, data, mask), handle.tag))
+  Stored {}
 }
 
 fn merge(code: Code, before: u64, data: u64, mask: u64) -> u64 {

@@ -343,7 +343,7 @@ test "a masked store changes just the bits in its mask" {
   ]
 
   for (data, mask, expected) in stores {
-    memory.store_masked(new_handle, 1, data, mask)
+    expect memory.store_masked(new_handle, 1, data, mask) == Stored {}
     expect memory.load(new_handle, 1) == Loaded { data: expected }
   }
 
@@ -363,7 +363,7 @@ test "a stale handle's masked store is denied, whatever its mask" {
 test "a masked store leaves another word's flip alone" {
   var memory = reused(4)
   memory.flip(0, 2, 5)
-  memory.store_masked(new_handle, 0, 0xff, 0xff)
+  expect memory.store_masked(new_handle, 0, 0xff, 0xff) == Stored {}
   expect memory.load(new_handle, 0) == Loaded { data: 5887 }
   expect memory.load(new_handle, 2) == Loaded { data: 0, repaired_bit: 5 }
 }
@@ -372,7 +372,7 @@ test "a masked store repairs a flip in its own word, inside the mask or outside 
   var memory = reused(4)
   memory.flip(0, 0, each(0..72))
   (mask, expected) = each((0xff, 5887), (0, 5678))
-  memory.store_masked(new_handle, 0, 0xff, u64(mask))
+  _ = memory.store_masked(new_handle, 0, 0xff, u64(mask))
   expect memory.load(new_handle, 0) == Loaded { data: u64(expected) }
 }
 
@@ -386,7 +386,7 @@ test "only a full mask replaces a word that's beyond repair, or reads as another
     memory.expect_masked_denied(new_handle, 9, mask, :damaged)
   }
 
-  memory.store_masked(new_handle, 0, 9, all_ones)
+  expect memory.store_masked(new_handle, 0, 9, all_ones) == Stored {}
   expect memory.load(new_handle, 0) == Loaded { data: 9 }
 }
 
@@ -395,12 +395,12 @@ test "a full mask is as wide as the code's data" {
   owner = memory.allocate()
   expect owner == handle(0, 0)
   memory.store(owner, 0, 0xabc)
-  memory.store_masked(owner, 0, 0x123, 0x0f0)
+  expect memory.store_masked(owner, 0, 0x123, 0x0f0) == Stored {}
   expect memory.load(owner, 0) == Loaded { data: 0xa2c }
 
   for bit in [0, 1] { memory.flip(0, 0, bit) }
   memory.expect_masked_denied(owner, 0x123, 0x7ff, :damaged)
-  memory.store_masked(owner, 0, 0x123, 0xfff)
+  expect memory.store_masked(owner, 0, 0x123, 0xfff) == Stored {}
   expect memory.load(owner, 0) == Loaded { data: 0x123 }
 }
 
@@ -412,7 +412,7 @@ test "a masked store panics exactly when an argument doesn't fit, even with a st
   expect panics(() => {
     var memory = Memory.new(Code.new(12, 6, 3), 1, 4) catch _ { return }
     _ = memory.allocate() catch _ { return }
-    memory.store_masked(handle(block, tag), offset, data, mask) catch _ {}
+    _ = memory.store_masked(handle(block, tag), offset, data, mask) catch _ {}
   }) != fits
 }
 
@@ -426,8 +426,11 @@ test "with a full mask, a masked store is a store, for every tag and every two f
     damaged.flip(0, second_offset, second)
     for tag in 0..8 {
       var whole = copy damaged, masked = copy damaged
-      expect denial_of(() => masked.store_masked(handle(0, tag), 0, 0x123, 0xfff))
-        == denial_of(() => whole.store(handle(0, tag), 0, 0x123))
+      expect denial_of(() => {
+        stored = masked.store_masked(handle(0, tag), 0, 0x123, 0xfff)
+        expect stored == Stored {}
+      }) == denial_of(() => whole.store(handle(0, tag), 0, 0x123))
+
       expect masked.is_same_as(whole)
     }
   }
@@ -490,4 +493,28 @@ test "the blocks that are set aside are listed in rising order, and one that's i
   expect memory.allocate() == handle(0, 1)
   expect memory.set_aside_blocks() == [1, 3]
   expect memory.scrub() == scrubbed(0, [1, 2, 3])
+}
+
+test "a masked store names the bit that it repaired, unless its mask is full" {
+  var memory = reused(4)
+  stores: List<(Int?, u64, u64, Int?, u64)> = [
+    (none, 0xff, 0xff, none, 5887),
+    (17, 0, 0xf, 17, 5872),
+    (0, 5, 0xf, 0, 5877),
+    (70, 0, 0, 70, 5877),
+    (17, 9, all_ones, none, 9),
+  ]
+
+  for (flipped, data, mask, repaired_bit, expected) in stores {
+    if flipped is some(bit) { memory.flip(0, 0, bit) }
+    expect memory.store_masked(new_handle, 0, data, mask) == Stored { repaired_bit }
+    expect memory.load(new_handle, 0) == Loaded { data: expected }
+  }
+}
+
+test "a masked store tells of its repair when three flips pass for one" {
+  var memory = reused(4)
+  for bit in [8, 9, 11] { memory.flip(0, 0, bit) }
+  expect memory.store_masked(new_handle, 0, 0, mask: 0) == Stored { repaired_bit: 51 }
+  expect memory.load(new_handle, 0) == Loaded { data: 2251799813692718 }
 }

@@ -161,7 +161,7 @@ fn take_step(edit real: Memory, edit plain: Plain, step: Step) {
         :all_but(bit) => ~(u64(1) << (Int(bit) % real.code.shape.data_bits))
       }
 
-      answer = done_or_denied(() => real.store_masked(handle, offset % size, data, mask))
+      answer = done_or_denied(() => { _ = real.store_masked(handle, offset % size, data, mask) })
       expect answer == plain.store_masked(block, handle.tag, offset % size, data, mask)
     }
     :free(block, tag) => {

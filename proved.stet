@@ -20,7 +20,7 @@ pub fn a_full_mask_is_a_store(
 
   var of_whole: Denial? = none, of_masked: Denial? = none
   whole.store(handle, offset, data) catch denial { of_whole = denial }
-  masked.store_masked(handle, offset, data, masked.code.max_data) catch denial {
+  _ = masked.store_masked(handle, offset, data, masked.code.max_data) catch denial {
     of_masked = denial
   }
 

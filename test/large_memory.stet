@@ -40,7 +40,7 @@ fn use_every_block(edit ram: Memory) {
 
     // The block's number fits below the top byte.
     ram.flip(block, last, block % 80)
-    ram.store_masked(handle, last, u64.max_value(), mask: top_byte)
+    _ = ram.store_masked(handle, last, u64.max_value(), mask: top_byte)
     check(ram.load(handle, last) == Loaded { data: u64(block) | top_byte }, "a bit was lost")
     ram.free(handle)
   }

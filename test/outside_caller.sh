@@ -83,7 +83,7 @@ fn clear_lowest_bit(edit ram: Memory, handle: Handle) {
   require ram.fits(handle)
   claim if (old ram).is_sound_for(handle) { succeeds }
 
-  ram.store_masked(handle, 0, 0, mask: 1)
+  _ = ram.store_masked(handle, 0, 0, mask: 1)
 }
 
 fn scrub_harmlessly(edit ram: Memory) -> Int {

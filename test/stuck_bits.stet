@@ -91,7 +91,7 @@ fn mean_ns(start: Memory, call: Call, tag: Int, offsets: [Int]) -> Int {
       match call {
         :load => _ = ram.load(handle, offset) catch _ {}
         :store => ram.store(handle, offset, 1) catch _ {}
-        :store_masked => ram.store_masked(handle, offset, 1, mask: 1) catch _ {}
+        :store_masked => _ = ram.store_masked(handle, offset, 1, mask: 1) catch _ {}
       }
     }
   }
