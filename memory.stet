@@ -287,6 +287,21 @@ pub fn Memory.store_masked(edit self, handle: Handle, offset: Int, data: u64, ma
     is_merge_of(@word(handle.block, offset).data, found, data, mask)
   }
 
+  claim if succeeds {
+    if mask != @code.max_data and reading is :repaired(_, bit) {
+      result.repaired_bit == bit
+    } else {
+      result.repaired_bit is none
+    }
+  }
+
+  // No bit outside the mask changes unless the caller is told of it.
+  claim if succeeds {
+    was = (old self).word(handle.block, offset)
+    told = if result.repaired_bit is some(bit) { @code.flip(was, bit) } else { was }
+    is_merge_of(@word(handle.block, offset).data, told.data, data, mask)
+  }
+
   // A wrong tag changes nothing, and a flip never gets into the owner's data.
   claim if (old self).has_wrong_tag(handle) { fails }
   claim if (old self).is_sound_for(handle) { succeeds }

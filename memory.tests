@@ -294,7 +294,8 @@ test "with one flip at most in a block, only its owner can use it, and always ca
     expect memory.load(handle(0, tag), 0) == Loaded { data: 5678, repaired_bit: Size.of(bit) }
     expect storing.store(handle(0, tag), 0, 9) succeeds
     expect storing.load(handle(0, tag), 0) == Loaded { data: 9 }
-    expect masking.store_masked(handle(0, tag), 0, 0xff, 0xff) succeeds
+    expect masking.store_masked(handle(0, tag), 0, 0xff, 0xff)
+      == Stored { repaired_bit: Size.of(bit) }
     expect masking.load(handle(0, tag), 0) == Loaded { data: 5887 }
     expect freeing.free(handle(0, tag)) succeeds
   }
@@ -370,9 +371,10 @@ test "a masked store leaves another word's flip alone" {
 
 test "a masked store repairs a flip in its own word, inside the mask or outside it" {
   var memory = reused(4)
-  memory.flip(0, 0, each(0..72))
+  bit = each(0..72)
+  memory.flip(0, 0, bit)
   (mask, expected) = each((0xff, 5887), (0, 5678))
-  _ = memory.store_masked(new_handle, 0, 0xff, u64(mask))
+  expect memory.store_masked(new_handle, 0, 0xff, u64(mask)) == Stored { repaired_bit: bit }
   expect memory.load(new_handle, 0) == Loaded { data: u64(expected) }
 }
 

@@ -1,6 +1,6 @@
 // Compares the memory with a slow, plain one that follows the rules word for word.
 
-import ./memory { Denial, Handle, Loaded, Memory, Scrubbed }
+import ./memory { Denial, Handle, Loaded, Memory, Scrubbed, Stored }
 import ./parity_tags { Code, Word }
 import ./plain_owner { plain_owner }
 
@@ -25,7 +25,14 @@ type Step =
   | flip_every_word(Block, u8)
   | scrub
 
-type Answer = handle(Handle) | full | loaded(Loaded) | done | denied(Denial) | scrubbed(Scrubbed)
+type Answer =
+  | handle(Handle)
+  | full
+  | loaded(Loaded)
+  | stored(Stored)
+  | done
+  | denied(Denial)
+  | scrubbed(Scrubbed)
 
 type Plain { code: Code, blocks: List<List<Word>>, queue: List<Int>, set_aside: List<Int> = [] }
 
@@ -79,9 +86,13 @@ fn Plain.store_masked(
   mask: u64,
 ) -> Answer {
   data_bits = @code.shape.data_bits
-  if mask.count_ones() == data_bits { return @store(block, tag, offset, data) }
-  loaded = @load(block, tag, offset)
-  if loaded is :denied(_) { return loaded }
+  if mask.count_ones() == data_bits {
+    answer = @store(block, tag, offset, data)
+    return if answer is :done { :stored(Stored {}) } else { answer }
+  }
+
+  answer = @load(block, tag, offset)
+  :loaded(loaded) = answer else return answer
 
   var word = @blocks[block][offset]
   for bit in 0..data_bits {
@@ -90,7 +101,8 @@ fn Plain.store_masked(
     }
   }
 
-  @store(block, tag, offset, word.data)
+  @blocks[block][offset] = @code.encode(word.data, tag)
+  :stored(Stored { repaired_bit: loaded.repaired_bit })
 }
 
 fn is_set(bits: u64, at: Int) -> Bool { (bits >> at) % 2 == 1 }
@@ -161,7 +173,10 @@ fn take_step(edit real: Memory, edit plain: Plain, step: Step) {
         :all_but(bit) => ~(u64(1) << (Int(bit) % real.code.shape.data_bits))
       }
 
-      answer = done_or_denied(() => { _ = real.store_masked(handle, offset % size, data, mask) })
+      answer = Answer.stored(real.store_masked(handle, offset % size, data, mask)) catch e {
+        Answer.denied(e)
+      }
+
       expect answer == plain.store_masked(block, handle.tag, offset % size, data, mask)
     }
     :free(block, tag) => {

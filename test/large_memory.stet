@@ -40,7 +40,8 @@ fn use_every_block(edit ram: Memory) {
 
     // The block's number fits below the top byte.
     ram.flip(block, last, block % 80)
-    _ = ram.store_masked(handle, last, u64.max_value(), mask: top_byte)
+    stored = ram.store_masked(handle, last, u64.max_value(), mask: top_byte)
+    check(stored.repaired_bit == block % 80, "a repair went unmentioned")
     check(ram.load(handle, last) == Loaded { data: u64(block) | top_byte }, "a bit was lost")
     ram.free(handle)
   }
