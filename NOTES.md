@@ -1,7 +1,7 @@
 # Notes
 
 ## Open questions about the spec
-- Should a masked store repair a flipped bit outside its mask? The ticket says that the word's other data bits "stay just as they are". Keeping a flipped one under fresh check bits would make wrong data read clean for good, which breaks rule 8. So the word is repaired first, and the bits outside the mask keep the values that a load would give.
+None.
 
 ## Rules that must always hold
 1. A word that's undamaged, and read with its own tag, gives back the data that was written.
@@ -14,7 +14,7 @@
 8. With one flip at most in a block, its owner always loads what was last stored in each bit, and can store, with or without a mask, and free.
 9. A repair is written back only under the tag that the block's words show to be its owner.
 10. A masked store changes no other word, and one that answers "stale" or "damaged" changes nothing.
-11. With every data bit in the mask, a masked store answers and changes the memory just as a store does.
+11. With every data bit in the mask, a masked store answers and changes the memory just as a store does, and names no repaired bit.
 12. Every block is just one of these: in use, queued, or listed as set aside. It joins that list when an allocation passes it over, and stays there for good.
 
 ## Other rules that a user would notice
@@ -26,4 +26,4 @@
 - If there are several reasons to refuse a memory, the first of these is given: no tag bits, no blocks, the size of a block, the total size, and one-word blocks. A negative count is "no blocks".
 - An argument that doesn't fit a memory panics before the handle is checked, so it panics even with a stale handle.
 - A block that's been set aside isn't in use, so every handle to it is "stale". A scrub still visits it, but it's never allocated again, even if it comes to have an owner.
-- A masked store repairs one flip in its word under any mask, even 0, and doesn't say that it did.
+- A masked store repairs one flip in its word even under mask 0, and names it.

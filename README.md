@@ -31,7 +31,7 @@ fn main() {
 | `ram.allocate()` | Takes the queue's first block, clears it under its owner's tag, and returns its `Handle`. A block with no owner is set aside for good, and the next is tried. If none is left, it fails with `Full`, even if no block is in use. |
 | `ram.load(handle, offset)` | Returns the `data`. After a repair, it names the `repaired_bit`, and writes back that word alone. It fails with `damaged` if the word is beyond repair, or reads as another tag's. |
 | `ram.store(handle, offset, data)` | Replaces the word, however damaged it was. |
-| `ram.store_masked(handle, offset, data, mask)` | Replaces the data bits that are set in `mask`, and keeps the rest, after repairing a flip as a load would. It fails with `damaged` if the word is beyond repair, or reads as another tag's, unless the mask is `code.max_data`, which makes it a store. |
+| `ram.store_masked(handle, offset, data, mask)` | Replaces the data bits that are set in `mask`, and keeps the rest, after repairing a flip as a load would. It returns a `Stored`, which names the `repaired_bit`, whether that's inside the mask, outside it or a check bit. It fails with `damaged` if the word is beyond repair, or reads as another tag's. A mask of `code.max_data` makes it just a store, which replaces even such a word, and names no bit. |
 | `ram.free(handle)` | Clears the block under the next tag, going round to 0 after the last, and queues it last. |
 | `ram.scrub()` | Writes back each word that its block's owner reads as repaired, in use or not. It returns the number of `repaired_words` and, in order, the `damaged_blocks`, which have no owner or still hold damage. |
 | `ram.set_aside_blocks()` | Returns the blocks that an allocation has passed over, in rising order, and changes nothing. They stay listed for good, even if their damage goes. Every other block is in use or queued. |
@@ -155,14 +155,15 @@ For every memory (memory.stet, ownership.stet and proved.stet, in the terms of m
 - If a block is in use, and the whole block has one flip at most, its owner's loads give the data that was written, and its stores (masked or not) and its free go ahead.
 - A store (masked or not) changes no other word, and one that fails changes nothing. An allocation or a free changes no other block's words.
 - If a masked store goes ahead on a word that was written under its tag and has one flip at most, the word then reads clean. The bits in the mask hold the given data, and the rest hold what was written before, without the flip.
-- With every data bit in the mask, a masked store gives the same answer as a store, and leaves the same words, queue and blocks in use.
+- A masked store that goes ahead names the bit that a load would have repaired, and none if the word was clean or the mask is full. It changes no data bit outside its mask, except the one that it names.
+- With every data bit in the mask, a masked store goes ahead or fails just as a store does, and leaves the same words, queue and blocks in use.
 - The owner that's found is the one tag with the lowest score, and there's none just when tags tie.
 - However damaged the memory is, `allocate`, `load`, `store`, `store_masked`, `free` and `scrub` answer and change it just as the table and the four checks above say. They never panic on arguments that fit, and a block that's in use is never allocated.
 - Every block is just one of these: in use, queued, or listed by `set_aside_blocks`, whose list is in rising order. A block joins it just when an allocation passes it over, and no call takes one off.
 - `Memory.new` refuses just what's listed above, and gives a true reason. It refuses one-word blocks just when the code can take a wrong tag and one flip for a repair.
 
 With more flips than those rules allow, the calls still follow the table, but that doesn't keep data safe. At 64 data bits, 8 check bits and 4 tag bits:
-- Three flips in a word can pass for one. A load, a masked store or a scrub then writes back wrong data, which reads clean from then on. With 7 check bits, two flips can do that.
+- Three flips in a word can pass for one. A load, a masked store or a scrub then writes back wrong data, which reads clean from then on. The only sign is the repair that it reports. With 7 check bits, two flips can do that.
 - A two-word block has no owner after any one flip in each word, or after some pairs of flips in one word. Even a store to a damaged word then fails. A third flip can make a stale tag the owner.
 
 About the widths (shape.stet, limit.stet and widening.stet):

@@ -264,8 +264,9 @@ pub fn Memory.store(edit self, handle: Handle, offset: Int, data: u64) fails Den
   @write(handle.block, offset, @code.encode(data, handle.tag))
 }
 
-// Replaces the data bits that are set in the mask, and keeps the rest as a load would give them.
-// Only a mask of every data bit can replace a word that's beyond repair.
+// Replaces the data bits that are set in the mask, and keeps the rest as a load would give them,
+// naming any bit that it repaired. Under a mask of every data bit it's just a store, which repairs
+// nothing, and can replace a word that's beyond repair.
 pub fn Memory.store_masked(edit self, handle: Handle, offset: Int, data: u64, mask: u64) -> Stored
     fails Denial {
   require @fits(handle), 0 <= offset < @words_per_block
@@ -314,21 +315,30 @@ pub fn Memory.store_masked(edit self, handle: Handle, offset: Int, data: u64, ma
   }
 
   proof only_the_owner_gets_in(self, handle, offset)
+  checked = @check_word(handle, offset)
 
   // A flip has to be repaired first, or the new check bits would hide it for good.
-  before = match @check_word(handle, offset) {
+  before = match checked {
     :clean(found) | :repaired(found, _) => found
     :wrong_tag(_) | :uncorrectable => if mask == @code.max_data { 0 } else { fail :damaged }
   }
 
   @write(handle.block, offset, @code.encode(merge(@code, before, data, mask), handle.tag))
-  Stored {}
+  if mask != @code.max_data and checked is :repaired(_, bit) {
+    Stored { repaired_bit: bit }
+  } else {
+    Stored {}
+  }
 }
 
 fn merge(code: Code, before: u64, data: u64, mask: u64) -> u64 {
   proved require before <= code.max_data, data <= code.max_data
   claim result <= code.max_data and is_merge_of(result, before, data, mask)
-  claim if mask == code.max_data { result == data }
+  claim if mask == code.max_data {
+    result == data and every other: u64 {
+      if other <= mask { is_merge_of(result, other, data, mask) }
+    }
+  }
 
   (before & ~mask) | (data & mask)
 }
