@@ -51,6 +51,7 @@ Its limits:
 - **Tags come round again.** After `code.tag_count()` frees of a block, an old handle is as good as the new one.
 - **A flip in every word can leave a block with no owner.** At 64 data bits, 8 check bits and 4 tag bits, bit 7 in both words of a two-word block does that. Nobody can then load, store or free it, and a scrub lists it but can't repair it. Scrub often enough that flips don't pile up. A wider tag and a smaller block make this far more likely, so read [what they lose](#in-a-memory-a-wider-tag-and-a-smaller-block-lose-data) before you choose them.
 - **Two flips in one word can let a stale handle in.** At those widths, bits 7 and 59 make a word of tag 1 read clean with tag 0. That handle can then load wrong data from the word, and store to it.
+- **A scrub's empty list doesn't show that a memory is sound.** With bits 7 and 59 flipped in every word of a block of tag 1, its words are just what tag 0 could have written. A scrub repairs nothing and lists nothing, the real owner is `stale`, and the old handle loads wrong data with no repair. Nor does a scrub list a block just for having been set aside, so ask `set_aside_blocks` too.
 
 demo/main.stet shows a use after a free, a double free, a repair and a scrub. Build it with `stet build demo/main.stet -o tmp/demo`, and run tmp/demo.
 

@@ -49,7 +49,9 @@ pub data Loaded { data: u64, repaired_bit: Int? = none }
 // The position of the bit that a masked store repaired in its word, if it repaired one.
 pub data Stored { repaired_bit: Int? = none }
 
-// What a scrub did. It lists, in order, the blocks that have no owner or still hold damage.
+// What a scrub did. It lists, in order, the blocks that have no owner or still hold damage. An
+// empty list doesn't show that the memory is sound, since flips can make words clean for another
+// tag.
 pub data Scrubbed { repaired_words: Int, damaged_blocks: List<Int> }
 
 // No block is left to allocate.

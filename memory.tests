@@ -520,3 +520,11 @@ test "a masked store tells of its repair when three flips pass for one" {
   expect memory.store_masked(new_handle, 0, 0, mask: 0) == Stored { repaired_bit: 51 }
   expect memory.load(new_handle, 0) == Loaded { data: 2251799813692718 }
 }
+
+test "a scrub lists nothing when the same two flips give every word to a stale tag" {
+  var memory = reused(4)
+  for bit in [7, 59] { memory.flip_every_word(0, bit) }
+  expect memory.scrub() == scrubbed(0, [])
+  expect memory.load(new_handle, 0) fails :stale
+  expect memory.load(old_handle, 0) == Loaded { data: 576460752303429294 }
+}
