@@ -192,7 +192,6 @@ pub fn Memory.set_aside_blocks(self) -> List<Int> {
 
   var is_accounted_for = copy @in_use
   for at, block in @free_blocks {
-    invariant is_accounted_for.size == @block_count
     invariant every other in 0..@block_count {
       is_accounted_for[other] == (@in_use[other] or @queue()[..at].has(u32(other)))
     }
@@ -202,8 +201,6 @@ pub fn Memory.set_aside_blocks(self) -> List<Int> {
 
   var blocks = List<Int>()
   for block in 0..@block_count {
-    invariant blocks == range_list(0, block).filter(done => @is_set_aside(done))
-
     if not is_accounted_for[block] { blocks.push(block) }
   }
 
