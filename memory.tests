@@ -143,8 +143,8 @@ const old_handle = Handle { block: 0, tag: 0 }
 const new_handle = Handle { block: 0, tag: 1 }
 
 // Returns a memory of one block that's been freed and allocated again, with 5678 in word 0.
-fn reused(words_per_block: Int) -> Memory {
-  var memory = Memory.new(Code.new(64, 8, 4), 1, words_per_block)
+fn reused(words_per_block: Int, check_bits: Int = 8, tag_bits: Int = 4) -> Memory {
+  var memory = Memory.new(Code.new(64, check_bits, tag_bits), 1, words_per_block)
   expect memory.allocate() == old_handle
   memory.free(old_handle)
   expect memory.allocate() == new_handle
@@ -527,4 +527,69 @@ test "a scrub lists nothing when the same two flips give every word to a stale t
   expect memory.scrub() == scrubbed(0, [])
   expect memory.load(new_handle, 0) fails :stale
   expect memory.load(old_handle, 0) == Loaded { data: 576460752303429294 }
+}
+
+test "of several reasons to refuse a memory, the first is given" {
+  code = Code.new(64, 8, 4)
+  expect Memory.new(Code.new(64, 8, 0), 0, 513) fails :no_tag_bits
+  expect Memory.new(code, -1, 513) fails :no_blocks
+  expect Memory.new(code, 16_777_217, 513) fails :block_size_out_of_range
+  expect Memory.new(code, 16_777_217, 1) fails :too_many_words
+}
+
+test "with spare check bits, a block with a stuck bit keeps its owner" {
+  var memory = reused(4, check_bits: 16, tag_bits: 8)
+  memory.flip_every_word(0, 7)
+  expect memory.load(old_handle, 0) fails :stale
+  expect memory.load(new_handle, 0) == Loaded { data: 5678, repaired_bit: 7 }
+  expect memory.scrub() == scrubbed(3, [])
+}
+
+test "two flips in one word can leave a block with no owner, though its clean word still loads" {
+  var memory = reused(2)
+  for bit in [7, 59] { memory.flip(0, 0, bit) }
+  expect memory.load(new_handle, 1) == Loaded { data: 0 }
+  memory.expect_denied(new_handle, 0, :damaged)
+  expect memory.scrub() == scrubbed(0, [0])
+  expect memory.set_aside_blocks() == []
+}
+
+test "three flips can make a stale tag the owner, and a scrub then repairs for it" {
+  var memory = reused(2)
+  for (offset, bit) in [(0, 7), (0, 59), (1, 7)] { memory.flip(0, offset, bit) }
+  expect memory.load(new_handle, 1) fails :stale
+  expect memory.scrub() == scrubbed(1, [])
+  expect memory.load(old_handle, 1) == Loaded { data: 576460752303423616 }
+  expect memory.free(old_handle) succeeds
+}
+
+test "a scrub makes wrong data read clean when three flips pass for one" {
+  var memory = reused(4)
+  for bit in [8, 9, 11] { memory.flip(0, 0, bit) }
+  expect memory.scrub() == scrubbed(1, [])
+  expect memory.load(new_handle, 0) == Loaded { data: 2251799813692718 }
+}
+
+test "one memory takes another's handles" {
+  code = Code.new(64, 8, 4)
+  var first = Memory.new(code, 1, 4), second = Memory.new(code, 1, 4)
+  (of_first, of_second) = (first.allocate(), second.allocate())
+  expect of_first == handle(0, 0) and of_second == handle(0, 0)
+  first.store(of_first, 0, 1234)
+  second.store(of_second, 0, 5678)
+
+  expect second.load(of_first, 0) == Loaded { data: 5678 }
+  expect second.free(of_first) succeeds
+  expect second.load(of_second, 0) fails :stale
+  expect first.load(of_first, 0) == Loaded { data: 1234 }
+}
+
+test "damage in a free block can bring back the handle that was just freed" {
+  var memory = Memory.new(Code.new(64, 8, 4), 1, 2)
+  expect memory.allocate() == old_handle
+  memory.free(old_handle)
+  for (offset, bit) in [(0, 7), (0, 59), (1, 7)] { memory.flip(0, offset, bit) }
+  expect memory.allocate() == old_handle
+  expect memory.load(old_handle, 0) == Loaded { data: 0 }
+  expect memory.set_aside_blocks() == []
 }
