@@ -1,11 +1,7 @@
 import sim
-import tasks
 import ./costs
-
-fn panics(call: concurrent fn()) -> Bool {
-  tasks.isolated(() => call()) catch _ { return true }
-  false
-}
+import ./panics { panics }
+import ./test/helpers { flip_every_block, flip_every_word }
 
 test "a memory is refused, with the reason" {
   code = Code.new(64, 8, 4)
@@ -117,14 +113,15 @@ test "a free and an allocation each clear a damaged block" {
 
 test "a free block with no owner is set aside for good" {
   var memory = Memory.new(Code.new(64, 8, 4), 2, 2)
-  for (block, offset) in [(0, 0), (0, 1), (1, 0)] { memory.flip(block, offset, 7) }
+  flip_every_word(edit memory, 0, 7)
+  memory.flip(1, 0, 7)
   expect memory.allocate() == handle(1, 0)
   expect memory.load(handle(1, 0), 0) == Loaded { data: 0 }
   expect memory.allocate() fails Full {}
   expect memory.load(handle(0, 0), 0) fails :stale
 
   // It stays aside even if its flips are undone.
-  for offset in 0..2 { memory.flip(0, offset, 7) }
+  flip_every_word(edit memory, 0, 7)
   expect memory.allocate() fails Full {}
   expect memory.free(handle(0, 0)) fails :stale
 }
@@ -180,7 +177,7 @@ test "a stale handle can't take a damaged block from its owner" {
 
 test "a flip in every word can leave a block with no owner" {
   var memory = reused(2)
-  for offset in 0..2 { memory.flip(0, offset, 7) }
+  flip_every_word(edit memory, 0, 7)
   memory.expect_denied(each(old_handle, new_handle), each(0, 1), :damaged)
 
   before = copy memory
@@ -256,10 +253,7 @@ test "a scrub repairs a block that has a different flip in every word" {
 
 test "a scrub visits blocks that are in use, free or set aside, and lists them in order" {
   var memory = Memory.new(Code.new(64, 8, 4), 5, 2)
-  for block in [0, 4] {
-    for offset in 0..2 { memory.flip(block, offset, 7) }
-  }
-
+  for block in [0, 4] { flip_every_word(edit memory, block, 7) }
   expect memory.allocate() == handle(1, 0)
   for (block, bit) in [(1, 3), (2, 3), (3, 3), (3, 40)] { memory.flip(block, 1, bit) }
   expect memory.scrub() == scrubbed(2, [0, 3, 4])
@@ -443,13 +437,9 @@ fn denial_of(call: fn() fails Denial) -> Denial? {
   none
 }
 
-fn Memory.flip_every_word(edit self, block: Int, bit: Int) {
-  for offset in 0..@words_per_block { @flip(block, offset, bit) }
-}
-
 test "a block with a stuck bit has its owner back as soon as one word is clean" {
   var memory = reused(512)
-  memory.flip_every_word(0, 7)
+  flip_every_word(edit memory, 0, 7)
   for either in [old_handle, new_handle] { expect memory.load(either, 0) fails :damaged }
 
   memory.flip(0, 511, 7)
@@ -474,14 +464,14 @@ test "a wider tag loses a block that a narrower one would repair" {
 
 test "a block is listed as set aside once an allocation passes it over, and for good" {
   var memory = Memory.new(Code.new(64, 8, 4), 3, 512)
-  for block in 0..3 { memory.flip_every_word(block, 7) }
+  flip_every_block(edit memory, 7)
   expect memory.set_aside_blocks() == []
   expect memory.scrub() == scrubbed(0, [0, 1, 2])
   expect memory.set_aside_blocks() == []
   expect memory.allocate() fails Full {}
   expect memory.set_aside_blocks() == [0, 1, 2]
 
-  for block in 0..3 { memory.flip_every_word(block, 7) }
+  flip_every_block(edit memory, 7)
   expect memory.scrub() == scrubbed(0, [])
   expect memory.allocate() fails Full {}
   expect memory.set_aside_blocks() == [0, 1, 2]
@@ -491,7 +481,7 @@ test "the blocks that are set aside are listed in rising order, and one that's i
   var memory = Memory.new(Code.new(64, 8, 4), 4, 2)
   for block in 0..4 { expect memory.allocate() == handle(block, 0) }
   for block in [3, 1, 0] { memory.free(handle(block, 0)) }
-  for block in [1, 2, 3] { memory.flip_every_word(block, 7) }
+  for block in [1, 2, 3] { flip_every_word(edit memory, block, 7) }
   expect memory.allocate() == handle(0, 1)
   expect memory.set_aside_blocks() == [1, 3]
   expect memory.scrub() == scrubbed(0, [1, 2, 3])
@@ -523,7 +513,7 @@ test "a masked store tells of its repair when three flips pass for one" {
 
 test "a scrub lists nothing when the same two flips give every word to a stale tag" {
   var memory = reused(4)
-  for bit in [7, 59] { memory.flip_every_word(0, bit) }
+  for bit in [7, 59] { flip_every_word(edit memory, 0, bit) }
   expect memory.scrub() == scrubbed(0, [])
   expect memory.load(new_handle, 0) fails :stale
   expect memory.load(old_handle, 0) == Loaded { data: 576460752303429294 }
@@ -539,7 +529,7 @@ test "of several reasons to refuse a memory, the first is given" {
 
 test "with spare check bits, a block with a stuck bit keeps its owner" {
   var memory = reused(4, check_bits: 16, tag_bits: 8)
-  memory.flip_every_word(0, 7)
+  flip_every_word(edit memory, 0, 7)
   expect memory.load(old_handle, 0) fails :stale
   expect memory.load(new_handle, 0) == Loaded { data: 5678, repaired_bit: 7 }
   expect memory.scrub() == scrubbed(3, [])

@@ -1,5 +1,5 @@
 import sim
-import tasks
+import ./panics { panics }
 
 // Some usual widths, the smallest, some that end inside a byte, and some with even columns.
 const shapes = [
@@ -64,11 +64,6 @@ test "a word has no room for anything but its data and its check bits" (noise: u
   data = noise & code.max_data
   word = code.encode(data, Int(pick) % code.tag_count())
   expect word.data == data and Int(word.check) < 1 << code.shape.check_bits
-}
-
-fn panics(call: concurrent fn()) -> Bool {
-  tasks.isolated(() => call()) catch _ { return true }
-  false
 }
 
 test "a tag, a word or a position that doesn't fit is never cut down to size" {

@@ -2,12 +2,9 @@
 
 import parity_tags { Code }
 import parity_tags/memory { Handle, Loaded, Memory, Scrubbed }
+import ./helpers { check, flip_every_block }
 
 const top_byte: u64 = 0xff00_0000_0000_0000
-
-fn check(is_true: Bool, rule: Str) {
-  if not is_true { panic("{rule}") }
-}
 
 // Flips bit 3 in every eighth word, from word 5 on, and scrubs twice. Returns the first one's time.
 fn scrub_every_eighth(edit ram: Memory) -> Duration {
@@ -50,10 +47,7 @@ fn use_every_block(edit ram: Memory) {
 // Leaves every block with no owner, so that one allocation sets them all aside.
 fn set_every_block_aside(edit ram: Memory) {
   check(ram.set_aside_blocks().is_empty(), "a free block was listed")
-  for block in 0..ram.block_count {
-    for offset in 0..ram.words_per_block { ram.flip(block, offset, 7) }
-  }
-
+  flip_every_block(edit ram, 7)
   _ = ram.allocate() catch _ {}
   check(
     ram.set_aside_blocks() == List.filled_by(ram.block_count, block => block),

@@ -4,24 +4,13 @@ import parity_tags { Code }
 import random { Rng }
 import unix { Process }
 import parity_tags/memory { Handle, Memory }
-
-fn check(is_true: Bool, rule: Str) {
-  if not is_true { panic("{rule}") }
-}
+import ./helpers { check, flip_every_block }
 
 // Other scripts run beside this one, so it counts only its own time on the processor.
 fn cpu_ns() -> Int { Process.read_clock(:thread) }
 
 fn widths(code: Code) -> Text {
   "{code.shape.data_bits}/{code.shape.check_bits}/{code.shape.tag_bits}"
-}
-
-fn flip_every_word(edit ram: Memory, bits: [Int]) {
-  for block in 0..ram.block_count {
-    for offset in 0..ram.words_per_block {
-      for bit in bits { ram.flip(block, offset, bit) }
-    }
-  }
 }
 
 fn is_damaged(edit ram: Memory, handle: Handle, offset: Int) -> Bool {
@@ -37,7 +26,7 @@ fn load_every_word(code: Code, bits: [Int]) {
     for offset in 0..512 { ram.store(handle, offset, u64(block * 512 + offset)) }
   }
 
-  flip_every_word(edit ram, bits)
+  for bit in bits { flip_every_block(edit ram, bit) }
   before = copy ram
   start = cpu_ns()
   for block in 0..256 {
@@ -105,7 +94,7 @@ fn time_drawn_memories() {
   for _ in 0..200 {
     var ram = draw_memory(edit rng)
     bits = List.filled_by(1 + rng.below(5), _ => rng.below(ram.code.stored_bits()))
-    flip_every_word(edit ram, bits)
+    for bit in bits { flip_every_block(edit ram, bit) }
 
     tag = if rng.chance(0.5) { 0 } else { rng.below(ram.code.tag_count()) }
     var offsets = List.filled_by(ram.words_per_block, offset => offset)
