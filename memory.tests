@@ -53,20 +53,21 @@ test "every word starts as 0 under tag 0, and a flip changes just the bit that i
   }
 }
 
-// Whether a call panics on a memory of 2 blocks of 3 words, at 32/7/3.
-fn panics_in_memory(call: concurrent fn(edit Memory)) -> Bool {
+// Whether a call panics on a copy of this memory.
+fn Memory.panics_on(self, call: concurrent fn(edit Memory)) -> Bool {
   panics(() => {
-    var memory = Memory.new(Code.new(32, 7, 3), 2, 3) catch _ { return }
+    var memory = copy self
     call(edit memory)
   })
 }
 
 test "inspecting and flipping panic exactly when an argument doesn't fit" {
+  start = Memory.new(Code.new(32, 7, 3), 2, 3)
   (block, offset, bit) = (each(-1, 0, 1, 2), each(-1, 0, 2, 3), each(-1, 0, 38, 39))
   is_word = 0 <= block < 2 and 0 <= offset < 3
   sim.allow_panics(2)
-  expect panics_in_memory((edit memory) => { _ = memory.word(block, offset) }) != is_word
-  expect panics_in_memory((edit memory) => memory.flip(block, offset, bit))
+  expect start.panics_on((edit memory) => { _ = memory.word(block, offset) }) != is_word
+  expect start.panics_on((edit memory) => memory.flip(block, offset, bit))
     != (is_word and 0 <= bit < 39)
 }
 
@@ -127,9 +128,10 @@ test "a free block with no owner is set aside for good" {
 }
 
 test "a free panics exactly when its handle doesn't fit" {
+  start = Memory.new(Code.new(32, 7, 3), 2, 3)
   (block, tag) = (each(-1, 0, 1, 2), each(-1, 0, 7, 8))
   sim.allow_panics(1)
-  expect panics_in_memory((edit memory) => {
+  expect start.panics_on((edit memory) => {
     memory.free(handle(block, tag)) catch _ {}
   }) != (0 <= block < 2 and 0 <= tag < 8)
 }
@@ -153,7 +155,8 @@ fn Memory.is_same_as(self, other: Memory) -> Bool {
   @words == other.words and @free_blocks == other.free_blocks and @in_use == other.in_use
 }
 
-// Expects a load, both kinds of store and a free to be denied, and to change nothing.
+// Expects a load, a store, a masked store under an empty, a partial and a full mask, and a free to
+// be denied, and to change nothing.
 fn Memory.expect_denied(edit self, denied: Handle, offset: Int, denial: Denial) {
   before = copy self
   expect @load(denied, offset) fails e and e == denial
@@ -227,15 +230,16 @@ test "a one-word block is safe in a code that never takes a wrong tag and a flip
 }
 
 test "a load and a store panic exactly when an argument doesn't fit, even with a stale handle" {
+  start = Memory.new(Code.new(32, 7, 3), 2, 3)
   (block, tag, offset) = (each(-1, 0, 1, 2), each(-1, 0, 7, 8), each(-1, 0, 2, 3))
   data = u64(each(0xffff_ffff, 0x1_0000_0000))
   fits = 0 <= block < 2 and 0 <= tag < 8 and 0 <= offset < 3
   sim.allow_panics(2)
-  load_panics = panics_in_memory((edit memory) => {
+  load_panics = start.panics_on((edit memory) => {
     _ = memory.load(handle(block, tag), offset) catch _ {}
   })
 
-  store_panics = panics_in_memory((edit memory) => {
+  store_panics = start.panics_on((edit memory) => {
     memory.store(handle(block, tag), offset, data) catch _ {}
   })
 
@@ -320,13 +324,6 @@ test "with a flip in each word, a wrong tag gets nothing, and a scrub harms nobo
 
 const all_ones = u64.max_value()
 
-// Expects a masked store to be denied, and to change nothing.
-fn Memory.expect_masked_denied(edit self, denied: Handle, data: u64, mask: u64, denial: Denial) {
-  before = copy self
-  expect @store_masked(denied, 0, data, mask) fails e and e == denial
-  expect @is_same_as(before)
-}
-
 test "a masked store changes just the bits in its mask" {
   var memory = reused(4)
   memory.store(new_handle, 1, 0x1122_3344_5566_7788)
@@ -348,11 +345,11 @@ test "a masked store changes just the bits in its mask" {
 
 test "a stale handle's masked store is denied, whatever its mask" {
   var memory = reused(4)
-  memory.expect_masked_denied(old_handle, 1, each(0xff, 0, all_ones), :stale)
+  memory.expect_denied(old_handle, 0, :stale)
   expect memory.load(new_handle, 0) == Loaded { data: 5678 }
 
   memory.free(new_handle)
-  for tag in [1, 2] { memory.expect_masked_denied(handle(0, tag), 1, 0xff, :stale) }
+  for tag in [1, 2] { memory.expect_denied(handle(0, tag), 0, :stale) }
 }
 
 test "a masked store leaves another word's flip alone" {
@@ -378,8 +375,10 @@ test "only a full mask replaces a word that's beyond repair, or reads as another
   for bit in bits { memory.flip(0, 0, bit) }
   expect memory.code.decode(memory.word(0, 0), 1) == reading
 
+  before = copy memory
   for mask in [0xff, 0, all_ones >> 1] {
-    memory.expect_masked_denied(new_handle, 9, mask, :damaged)
+    expect memory.store_masked(new_handle, 0, 9, mask) fails :damaged
+    expect memory.is_same_as(before)
   }
 
   expect memory.store_masked(new_handle, 0, 9, all_ones) == Stored {}
@@ -395,19 +394,21 @@ test "a full mask is as wide as the code's data" {
   expect memory.load(owner, 0) == Loaded { data: 0xa2c }
 
   for bit in [0, 1] { memory.flip(0, 0, bit) }
-  memory.expect_masked_denied(owner, 0x123, 0x7ff, :damaged)
+  before = copy memory
+  expect memory.store_masked(owner, 0, 0x123, 0x7ff) fails :damaged
+  expect memory.is_same_as(before)
   expect memory.store_masked(owner, 0, 0x123, 0xfff) == Stored {}
   expect memory.load(owner, 0) == Loaded { data: 0x123 }
 }
 
 test "a masked store panics exactly when an argument doesn't fit, even with a stale handle" {
+  var start = Memory.new(Code.new(12, 6, 3), 1, 4)
+  expect start.allocate() == handle(0, 0)
   (block, tag, offset) = (each(-1, 0, 1), each(-1, 0, 1, 7, 8), each(-1, 0, 3, 4))
   (data, mask) = (u64(each(0xfff, 0x1000)), u64(each(0xff, 0xfff, 0x1000)))
   fits = block == 0 and 0 <= tag < 8 and 0 <= offset < 4 and data < 0x1000 and mask < 0x1000
   sim.allow_panics(1)
-  expect panics(() => {
-    var memory = Memory.new(Code.new(12, 6, 3), 1, 4) catch _ { return }
-    _ = memory.allocate() catch _ { return }
+  expect start.panics_on((edit memory) => {
     _ = memory.store_masked(handle(block, tag), offset, data, mask) catch _ {}
   }) != fits
 }
