@@ -66,59 +66,41 @@ test "a word has no room for anything but its data and its check bits" (noise: u
   expect word.data == data and Int(word.check) < 1 << code.shape.check_bits
 }
 
-test "a tag, a word or a position that doesn't fit is never cut down to size" {
-  code = Code.new(32, 7, 3)
-  word = code.encode(1, 0)
-  (tag, bit) = each((-1, -1), (8, 39))
-  sim.allow_panics(6)
-  expect panics(() => { _ = code.encode(1, tag) })
-  expect panics(() => { _ = code.encode(1 << 32, 0) })
-  expect panics(() => { _ = code.decode(word, tag) })
-  expect panics(() => {
-    _ = code.decode(Word { ..word, data: word.data | (1 << 32) }, 0)
-  })
-
-  expect panics(() => {
-    _ = code.decode(Word { ..word, check: word.check | (1 << 7) }, 0)
-  })
-
-  expect panics(() => { _ = code.flip(word, bit) })
+// Each of these differs from `word` in just one of the 80 bits that a Word has room for.
+fn neighbors(word: Word) -> List<Word> {
+  List.filled_by(64, at => Word { ..word, data: word.data ^ (u64(1) << at) })
+    + List.filled_by(16, at => Word { ..word, check: word.check ^ (u16(1) << at) })
 }
 
-test "each call panics exactly when one of its arguments doesn't fit" {
+test "each call panics exactly when its data or its word is too wide" {
   code = each_code()
   (data_bits, check_bits) = (code.shape.data_bits, code.shape.check_bits)
+  from_a_wide_code = Code.new(64, 8, 3).encode(1 << 40, 0)
   sim.allow_panics(1000)
-
-  // Each word has just one of the 80 bits that a Word has room for.
-  for at in 0..80 {
-    word = if at < 64 {
-      Word { data: u64(1) << at, check: 0 }
-    } else {
-      Word { data: 0, check: u16(1) << (at - 64) }
-    }
-
-    is_too_wide = data_bits <= at < 64 or at >= 64 + check_bits
-    expect panics(() => { _ = code.encode(word.data, 0) }) == (data_bits <= at < 64)
+  for word in neighbors(code.encode(u64(each(0, 1)), 0)) + [from_a_wide_code] {
+    has_wide_data = i128(word.data) >= i128(1) << data_bits
+    is_too_wide = has_wide_data or Int(word.check) >= 1 << check_bits
+    expect panics(() => { _ = code.encode(word.data, 0) }) == has_wide_data
     expect panics(() => { _ = code.decode(word, 0) }) == is_too_wide
-    expect panics(() => { _ = code.flip(word, 0) }) == is_too_wide
-  }
 
-  zero = code.encode(0, 0)
-  for n in -1..=256 {
-    is_tag = 0 <= n < 1 << code.shape.tag_bits
-    expect panics(() => { _ = code.encode(0, n) }) != is_tag
-    expect panics(() => { _ = code.decode(zero, n) }) != is_tag
-    expect panics(() => { _ = code.flip(zero, n) }) != (0 <= n < data_bits + check_bits)
+    // A flip has to refuse a wide word, even if it only changes a check bit.
+    for bit in [0] + List.filled_by(check_bits, row => data_bits + row) {
+      expect panics(() => { _ = code.flip(word, bit) }) == is_too_wide
+    }
   }
 }
 
-test "a flip refuses a word from a wider code" {
-  // Position 35 is one of this word's data bits, but it's a check bit in the narrower code.
-  word = Code.new(64, 8, 3).encode(1 << 40, 0)
-  narrower = Code.new(32, 7, 3)
-  sim.allow_panics(1)
-  expect panics(() => { _ = narrower.flip(word, 35) })
+test "each call panics exactly when its tag or its position is out of range" {
+  code = each_code()
+  word = code.encode(u64(each(0, 1)), 0)
+  sim.allow_panics(1000)
+  for n in -1..=256 {
+    is_tag = 0 <= n < 1 << code.shape.tag_bits
+    expect panics(() => { _ = code.encode(word.data, n) }) != is_tag
+    expect panics(() => { _ = code.decode(word, n) }) != is_tag
+    expect panics(() => { _ = code.flip(word, n) })
+      != (0 <= n < code.shape.data_bits + code.shape.check_bits)
+  }
 }
 
 test "no code can have a matrix in which a tag looks like a flip" {
