@@ -10,7 +10,7 @@ pub module
 
 must only panic explicitly
 
-part memory_terms, proofs/blocks, proofs/one_flip
+part memory_terms, proofs/blocks, proofs/masks, proofs/one_flip
 
 import ./matrix
 import ./ownership { all_fit, find_owner, owner_of, score, word_score }
@@ -272,72 +272,64 @@ pub fn Memory.store_masked(edit self, handle: Handle, offset: Int, data: u64, ma
   require data <= @code.max_data, mask <= @code.max_data
 
   spec denial = (old self).word_denial(handle, offset)
-  spec reading = (old @code).decode((old self).word(handle.block, offset), handle.tag)
+  spec was = (old self).word(handle.block, offset)
+  spec reading = (old @code).decode(was, handle.tag)
+  spec is_full = mask == old @code.max_data
   claim never panics
-  claim succeeds
-    == (denial is none and (mask == @code.max_data or reading is :clean(_) | :repaired(_, _)))
+  claim succeeds == (denial is none and (is_full or reading is :clean(_) | :repaired(_, _)))
   claim if fails why { why == (denial else :damaged) and identical(self, old self) }
+
+  // This is the whole rule for what's written and returned, however damaged the word was. The
+  // claims after it rule out harms, and don't rely on what the word reads as.
   claim if succeeds {
     stored = @word(handle.block, offset).data
     @is_rewrite_of(old self, handle.block, offset, @code.encode(stored, handle.tag))
-      and if mask == @code.max_data { stored == data }
-  }
-
-  claim if succeeds and reading is :clean(found) | :repaired(found, _) {
-    is_merge_of(@word(handle.block, offset).data, found, data, mask)
-  }
-
-  claim if succeeds {
-    if mask != @code.max_data and reading is :repaired(_, bit) {
-      result.repaired_bit == bit
-    } else {
-      result.repaired_bit is none
-    }
+      and (if is_full { stored == data })
+      and (if reading is :clean(found) | :repaired(found, _) {
+        is_merge_of(stored, found, data, mask)
+      })
+      and result.repaired_bit
+        == if not is_full and reading is :repaired(_, bit) { bit } else { none }
   }
 
   // No bit outside the mask changes unless the caller is told of it.
   claim if succeeds {
-    was = (old self).word(handle.block, offset)
     told = if result.repaired_bit is some(bit) { @code.flip(was, bit) } else { was }
     is_merge_of(@word(handle.block, offset).data, told.data, data, mask)
   }
 
-  // A wrong tag changes nothing, and a flip never gets into the owner's data.
-  claim if (old self).has_wrong_tag(handle) { fails }
-  claim if (old self).is_sound_for(handle) { succeeds }
+  // A flip never gets into the owner's data.
   claim every written: u64 {
     if succeeds and (old self).holds(handle, offset, written) {
       is_merge_of(@word(handle.block, offset).data, written, data, mask)
     }
   } by {
-    a_held_word_is_read(old @code, (old self).word(handle.block, offset), written, handle.tag)
+    a_held_word_is_read(old @code, was, written, handle.tag)
+  }
+
+  // A wrong tag changes nothing, and the owner is never shut out.
+  claim if (old self).has_wrong_tag(handle) { fails }
+  claim if (old self).is_sound_for(handle) { succeeds } by {
+    a_sound_word_is_read(old self, handle, offset)
   }
 
   proof only_the_owner_gets_in(self, handle, offset)
-  checked = @check_word(handle, offset)
-
-  // A flip has to be repaired first, or the new check bits would hide it for good.
-  before = match checked {
-    :clean(found) | :repaired(found, _) => found
-    :wrong_tag(_) | :uncorrectable => if mask == @code.max_data { 0 } else { fail :damaged }
+  proof a_full_mask_keeps_nothing(@code, data, mask)
+  (new_data, answer) = match @check_word(handle, offset) {
+    _ if mask == @code.max_data => (data, Stored {})
+    :clean(found) => (merge(@code, found, data, mask), Stored {})
+    // A flip has to be repaired first, or the new check bits would hide it for good.
+    :repaired(found, bit) => (merge(@code, found, data, mask), Stored { repaired_bit: bit })
+    :wrong_tag(_) | :uncorrectable => fail :damaged
   }
 
-  @write(handle.block, offset, @code.encode(merge(@code, before, data, mask), handle.tag))
-  if mask != @code.max_data and checked is :repaired(_, bit) {
-    Stored { repaired_bit: bit }
-  } else {
-    Stored {}
-  }
+  @write(handle.block, offset, @code.encode(new_data, handle.tag))
+  answer
 }
 
 fn merge(code: Code, before: u64, data: u64, mask: u64) -> u64 {
   proved require before <= code.max_data, data <= code.max_data
   claim result <= code.max_data and is_merge_of(result, before, data, mask)
-  claim if mask == code.max_data {
-    result == data and every other: u64 {
-      if other <= mask { is_merge_of(result, other, data, mask) }
-    }
-  }
 
   (before & ~mask) | (data & mask)
 }

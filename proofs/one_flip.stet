@@ -119,6 +119,22 @@ proof fn only_the_owner_gets_in(memory: Memory, handle: Handle, offset: Int) {
   if memory.is_sound_for(handle) { one_flip_leaves_the_owner(code, words, handle.tag) }
 }
 
+proof fn a_sound_word_is_read(memory: Memory, handle: Handle, offset: Int) {
+  require memory.fits(handle), 0 <= offset < memory.words_per_block, memory.is_sound_for(handle)
+
+  spec code = memory.code
+  spec word = memory.block(handle.block)[offset]
+  claim code.decode(word, handle.tag) is :clean(_) | :repaired(_, _)
+
+  prove every data: u64 {
+    if is_written_as(code, word, data, handle.tag) {
+      code.decode(word, handle.tag) is :clean(_) | :repaired(_, _)
+    }
+  } by {
+    a_held_word_is_read(code, word, data, handle.tag)
+  }
+}
+
 proof fn a_scrub_keeps_contents(code: Code, words: [Word], before: [Word]) {
   require all_fit(code, before), is_scrub_of(code, words, before)
   claim keeps_contents(code, words, before)
