@@ -93,6 +93,20 @@ fn clean_tag(code: Code, word: Word) -> Int? {
   }
 }
 
+// Returns the tag whose read of a word repairs this bit. That's the tag that the word would be
+// clean with if the bit were flipped back, so trying each bit finds every tag that repairs it.
+fn repairer_of(code: Code, word: Word, bit: Int) -> Int? {
+  proved require code.fits(word), 0 <= bit < code.stored_bits()
+  claim if result is some(tag) { 0 <= tag < code.tag_count() }
+  claim every tag in 0..code.tag_count() {
+    (result == tag) == (repaired_bit(code, word, tag) == bit)
+  } by {
+    a_repair_is_a_flip_from_clean(code, word, tag, bit)
+  }
+
+  clean_tag(code, code.flip(word, bit))
+}
+
 type Survey =
   | first_clean(Int)  // The tag of the first word that's clean with any.
   | damaged_alike     // No word is clean, and all have one syndrome, as a stuck bit leaves them.
@@ -131,13 +145,7 @@ fn sole_repairer(code: Code, word: Word) -> Int? {
       (found == tag) == (0 <= repaired_bit(code, word, tag) < bit)
     }
 
-    prove every tag in 0..code.tag_count() {
-      (word_score(code, code.flip(word, bit), tag) == 0) == (repaired_bit(code, word, tag) == bit)
-    } by {
-      a_repair_is_a_flip_from_clean(code, word, tag, bit)
-    }
-
-    tag = clean_tag(code, code.flip(word, bit)) else continue
+    tag = repairer_of(code, word, bit) else continue
     if found is some(rival) {
       prove rival != tag and word_score(code, word, rival) == 1 and word_score(code, word, tag) == 1
       return none
@@ -203,7 +211,6 @@ fn add_votes(code: Code, word: Word, edit votes: Map<Int, Int>) {
     return
   }
 
-  // A word reads repaired with just the tags that it's one flip away from.
   for bit in 0..code.stored_bits() {
     invariant every tag, count in votes { 0 <= tag < code.tag_count() and 0 < count }
     invariant every tag in 0..code.tag_count() {
@@ -211,13 +218,7 @@ fn add_votes(code: Code, word: Word, edit votes: Map<Int, Int>) {
         == votes_for(old votes, tag) + Int(0 <= repaired_bit(code, word, tag) < bit)
     }
 
-    prove every tag in 0..code.tag_count() {
-      (word_score(code, code.flip(word, bit), tag) == 0) == (repaired_bit(code, word, tag) == bit)
-    } by {
-      a_repair_is_a_flip_from_clean(code, word, tag, bit)
-    }
-
-    if clean_tag(code, code.flip(word, bit)) is some(tag) { votes.get_or_insert(tag, 0) += 1 }
+    if repairer_of(code, word, bit) is some(tag) { votes.get_or_insert(tag, 0) += 1 }
   }
 }
 
