@@ -2,7 +2,12 @@
 //
 // A tag scores 0 for each word that reads clean with it, 1 for each that reads repaired, and 2 for
 // any other. The lowest score is the owner, and on a tie there's none. A code can have 32,768 tags,
-// so they aren't scored one by one. Each word names the few tags that can read it.
+// so they aren't scored one by one. Two shortcuts settle most blocks:
+// - The tag of the first clean word is scored alone, and wins if it averages less than 1 a word.
+// - If no word is clean and all have the same damage, as a stuck bit leaves them, the owner is the
+//   one tag that repairs the first word. If several do, or none does, there's no owner.
+//
+// In any other block, each word votes for the few tags that can read it, which is far slower.
 
 must only panic explicitly
 
@@ -112,25 +117,39 @@ type Survey =
   | damaged_alike     // No word is clean, and all have one syndrome, as a stuck bit leaves them.
   | damaged_differently
 
+// Says which shortcut, if either, is worth trying. Words with the same syndrome have the same
+// damage, and every tag scores them alike.
 fn survey(code: Code, words: [Word]) -> Survey {
   proved require all_fit(code, words)
   claim if result is :first_clean(tag) { 0 <= tag < code.tag_count() }
   claim if result is :damaged_alike { are_damaged_alike(code, words) }
 
-  var are_alike = false, previous: u16 = 0
-  for at, word in words {
-    invariant if are_alike {
-      are_damaged_alike(code, words[..at]) and previous == code.matrix_syndrome(words[0], 0)
-    }
+  first = words.first() else return :damaged_differently
+  syndrome = code.syndrome(first, 0)
+  if clean_tag(code, first) is some(tag) { return :first_clean(tag) }
 
-    syndrome = code.syndrome(word, 0)
-    if are_alike and syndrome == previous { continue }
-    if clean_tag(code, word) is some(tag) { return :first_clean(tag) }
-    are_alike = at == 0
-    previous = syndrome
+  // Words with the first one's syndrome aren't clean either, so this looks for one that differs.
+  for at in 1..words.size {
+    if code.syndrome(words[at], 0) != syndrome {
+      // Asking this word here, and not with the rest, saves working out its syndrome again.
+      if clean_tag(code, words[at]) is some(tag) { return :first_clean(tag) }
+      tag = first_clean_tag(code, words[at + 1..]) else return :damaged_differently
+      return :first_clean(tag)
+    }
   }
 
-  if are_alike { :damaged_alike } else { :damaged_differently }
+  :damaged_alike
+}
+
+fn first_clean_tag(code: Code, words: [Word]) -> Int? {
+  proved require all_fit(code, words)
+  claim if result is some(tag) { 0 <= tag < code.tag_count() }
+
+  for word in words {
+    if clean_tag(code, word) is some(tag) { return tag }
+  }
+
+  none
 }
 
 // Returns the tag that reads a word as repaired, unless none does or several do.
