@@ -391,60 +391,62 @@ pub fn Memory.scrub(edit self) -> Scrubbed {
       }
     }
 
-    invariant 0 <= repaired_words <= block * 512
+    invariant 0 <= repaired_words <= block * max_words_per_block
     invariant repaired_words
       == range_list(0, block).sum(done => repairs_in(@code, (old self).block(done)))
     invariant damaged_blocks
       == range_list(0, block).filter(done => is_beyond_repair(@code, (old self).block(done)))
 
-    (repaired, is_damaged) = @scrub_block(block)
-    repaired_words += repaired
-    if is_damaged { damaged_blocks.push(block) }
+    found = @scrub_block(block)
+    repaired_words += found.repaired_words
+    if found.is_damaged { damaged_blocks.push(block) }
   }
 
   Scrubbed { repaired_words, damaged_blocks }
 }
 
-// Returns how many words it repaired, and whether the block has no owner or still holds damage.
-fn Memory.scrub_block(edit self, block: Int) -> (Int, Bool) {
+// What a scrub did to one block. The block is damaged if it has no owner or still holds damage.
+type ScrubbedBlock { repaired_words: Int, is_damaged: Bool }
+
+fn Memory.scrub_block(edit self, block: Int) -> ScrubbedBlock {
   proved require 0 <= block < @block_count
   spec before = (old self).block(block)
   claim @differs_only_in(block, old self) and is_scrub_of(@code, @block(block), before)
-  claim result.0 == repairs_in(@code, before)
-    and 0 <= result.0 <= 512
-    and result.1 == is_beyond_repair(@code, before)
+  claim result.repaired_words == repairs_in(@code, before)
+    and 0 <= result.repaired_words <= max_words_per_block
+    and result.is_damaged == is_beyond_repair(@code, before)
 
-  tag = @owner(block) else return (0, true)
+  tag = @owner(block) else return ScrubbedBlock { repaired_words: 0, is_damaged: true }
   repair_words(@code, edit @words[@address(block, 0)..@address(block + 1, 0)], tag)
 }
 
-fn repair_words(code: Code, edit words: [Word], tag: Int) -> (Int, Bool) {
+fn repair_words(code: Code, edit words: [Word], tag: Int) -> ScrubbedBlock {
   proved require all_fit(code, words), 0 <= tag < code.tag_count()
   claim all_fit(code, words) and words == (old words).map(word => repair(code, word, tag))
-  claim result.0 == (old words).count(word => word_score(code, word, tag) == 1)
-  claim result.1 == (old words).any(word => word_score(code, word, tag) == 2)
+  claim result.repaired_words == (old words).count(word => word_score(code, word, tag) == 1)
+  claim result.is_damaged == (old words).any(word => word_score(code, word, tag) == 2)
 
-  var repaired = 0, is_damaged = false
+  var repaired_words = 0, is_damaged = false
   for at in 0..words.size {
     invariant every i, word in words {
       word == if i < at { repair(code, (old words)[i], tag) } else { (old words)[i] }
     }
 
-    invariant repaired == (old words)[..at].count(word => word_score(code, word, tag) == 1)
-      and repaired <= at
+    invariant repaired_words == (old words)[..at].count(word => word_score(code, word, tag) == 1)
+      and repaired_words <= at
     invariant is_damaged == (old words)[..at].any(word => word_score(code, word, tag) == 2)
 
     match code.decode(words[at], tag) {
       :clean(_) => {}
       :repaired(data, _) => {
         words[at] = code.encode(data, tag)
-        repaired += 1
+        repaired_words += 1
       }
       :wrong_tag(_) | :uncorrectable => is_damaged = true
     }
   }
 
-  (repaired, is_damaged)
+  ScrubbedBlock { repaired_words, is_damaged }
 }
 
 // Returns a word just as it's stored, whether or not its block is in use.
