@@ -78,9 +78,9 @@ pub type Memory {
   in_use: List<Bool>,
 }
   where 1 <= block_count <= max_words and 1 <= words_per_block <= max_words_per_block,
-    in_use.size == block_count
+    words.size == block_count * words_per_block and in_use.size == block_count
   claim @code.tag_count() >= 2 and (@words_per_block >= 2 or not can_mistake_a_tag(@code))
-  claim @words.size == @block_count * @words_per_block and all_fit(@code, @words)
+  claim all_fit(@code, @words)
   // So no block is handed out twice.
   claim are_distinct_and_unused(@free_blocks.items(), @in_use)
   // Only an allocation sets a block aside, and nothing brings one back.
@@ -417,7 +417,7 @@ fn Memory.scrub_block(edit self, block: Int) -> ScrubbedBlock {
     and result.is_damaged == is_beyond_repair(@code, before)
 
   tag = @owner(block) else return ScrubbedBlock { repaired_words: 0, is_damaged: true }
-  repair_words(@code, edit @words[@address(block, 0)..@address(block + 1, 0)], tag)
+  repair_words(@code, edit @words_of(block), tag)
 }
 
 fn repair_words(code: Code, edit words: [Word], tag: Int) -> ScrubbedBlock {
@@ -502,7 +502,7 @@ fn Memory.owner(self, block: Int) -> Int? {
   proved require 0 <= block < @block_count
   claim result == owner_of(@code, @block(block))
 
-  find_owner(@code, @words[@address(block, 0)..@address(block + 1, 0)])
+  find_owner(@code, @words_of(block))
 }
 
 fn Memory.write(edit self, block: Int, offset: Int, word: Word) {
@@ -516,11 +516,19 @@ fn Memory.clear(edit self, block: Int, tag: Int) {
   proved require 0 <= block < @block_count, 0 <= tag < @code.tag_count()
   claim @is_cleared(block, tag) and @differs_only_in(block, old self)
 
-  @words[@address(block, 0)..@address(block + 1, 0)].fill(@code.encode(0, tag))
+  @words_of(block).fill(@code.encode(0, tag))
+}
+
+// A block's words, to read or to edit. The claims use `block`, which finds them separately, so that
+// one slip can't change both.
+fn Memory.words_of(self, block: Int) -> edit [Word] {
+  require 0 <= block < @block_count
+
+  @words[block * @words_per_block..(block + 1) * @words_per_block]
 }
 
 fn Memory.address(self, block: Int, offset: Int) -> Int {
-  proved require 0 <= block <= @block_count, 0 <= offset < @words_per_block
+  proved require @has_word(block, offset)
 
   block * @words_per_block + offset
 }
