@@ -10,7 +10,7 @@ pub module
 
 must only panic explicitly
 
-part memory_terms, proofs/blocks, proofs/masks, proofs/one_flip
+part memory_terms, proofs/masks, proofs/one_flip, proofs/one_word_blocks, proofs/queue
 
 import ./matrix
 import ./ownership { all_fit, find_owner, owner_of, score, word_score }

@@ -1,14 +1,6 @@
-// What keeps the queue sound, and why one word shows whether a code can have one-word blocks.
+// Why one word shows whether a code can have one-word blocks.
 
 part of memory
-
-spec fn are_distinct_and_unused(blocks: [u32], in_use: [Bool]) -> Bool {
-  every at in 0..blocks.size {
-    blocks[at] < in_use.size
-      and not in_use[blocks[at]]
-      and every earlier in 0..at { blocks[earlier] != blocks[at] }
-  }
-}
 
 proof fn one_word_stands_for_all(code: Code) {
   require every bit in 0..code.stored_bits() {
