@@ -176,8 +176,13 @@ pub spec fn is_beyond_repair(code: Code, words: [Word]) -> Bool {
   words.any(word => word_score(code, word, tag) == 2)
 }
 
-// The terms from here on are for the two promises. They speak of what was written and what has
-// flipped since, and not of readings or scores.
+// The terms from here on are for the memory's two rules of safety:
+// - With one flip at most in each word, a wrong tag gets nothing and changes nothing
+//   (`has_wrong_tag`), and a scrub changes nobody's data or tag (`keeps_contents`).
+// - With one flip at most in a whole block, its owner can always use it (`is_sound_for`), and
+//   loads what was written (`holds`).
+//
+// They speak of what was written and what has flipped since, and not of readings or scores.
 
 // Whether a word is this data under this tag, with one flip at most.
 pub spec fn is_written_as(code: Code, word: Word, data: u64, tag: Int) -> Bool {

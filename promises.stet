@@ -1,4 +1,5 @@
-// The package's promises, proved for every code, data and tag. A caller's own proofs can cite them.
+// The promises about single words, proved for every code, data and tag. A caller's own proofs can
+// cite them. A memory's are the claims in memory.stet.
 
 part of parity_tags
 
