@@ -124,8 +124,6 @@ fn can_repair_for_a_wrong_tag(code: Code) -> Bool {
   for bit in 0..code.stored_bits() {
     flipped = code.flip(code.encode(0, 0), bit)
     for tag in 1..code.tag_count() {
-      invariant every done in 1..tag { not is_mistaken(code, 0, 0, bit, done) }
-
       if code.decode(flipped, tag) is :repaired(_, _) {
         prove is_mistaken(code, 0, 0, bit, tag)
         return true
@@ -164,13 +162,9 @@ pub fn Memory.allocate(edit self) -> Handle fails Full {
   }
 
   loop {
-    invariant are_distinct_and_unused(@free_blocks.items(), @in_use)
-    invariant @queue().size <= queue.size and @queue() == queue[queue.size - @queue().size..]
     decreases @free_blocks.size
 
-    spec rest = @queue()
     block = @free_blocks.pop_front() else fail Full {}
-    prove rest[0] == block and @queue() == rest[1..]
     prove @block(block) == (old self).block(block)
     tag = @owner(block) else continue
     @clear(block, tag)

@@ -231,7 +231,6 @@ fn add_votes(code: Code, word: Word, edit votes: Map<Int, Int>) {
   }
 
   for bit in 0..code.stored_bits() {
-    invariant every tag, count in votes { 0 <= tag < code.tag_count() and 0 < count }
     invariant every tag in 0..code.tag_count() {
       votes_for(votes, tag)
         == votes_for(old votes, tag) + Int(0 <= repaired_bit(code, word, tag) < bit)

@@ -31,8 +31,6 @@ pub proof fn a_wrong_tag_is_caught(code: Code, data: u64, owner: Int, tag: Int) 
   // The data cancels out, which leaves the syndrome of the tags' difference.
   spec word = code.encode(data, owner)
   tags_differ_by_xor(code, word, tag)
-  prove word.check == code.matrix_check(word.data, owner)
-  prove code.matrix_syndrome(word, tag) == code.tag_checks[tag ^ owner]
   prove tag ^ owner > 0 and tag ^ (tag ^ owner) == owner
   prove means(code.verdicts, code.syndrome(word, tag), :tag_differs(u16(tag ^ owner)))
 }
@@ -86,7 +84,7 @@ pub proof fn two_flips_return_no_data(code: Code, data: u64, tag: Int, first: In
   spec syndrome = code.stored_columns[first] ^ code.stored_columns[second]
   prove code.matrix_syndrome(word, tag) == 0
   a_flip_adds_its_column(code, word, tag, first)
-  a_flip_adds_its_column(code, code.flip(word, first), tag, second)
+  a_flip_adds_its_column(code, code.flip(word, first), tag, second)  // And so does the second flip.
   prove code.matrix_syndrome(damaged, tag) == syndrome
 
   // Two different odd columns add up to an even syndrome, which is neither zero nor a column.
@@ -111,14 +109,12 @@ pub proof fn a_flip_adds_its_column(code: Code, word: Word, tag: Int, bit: Int) 
     matrix.product_of_one_bit(data_columns, bit)
     prove product(data_columns, damaged.data) == product(data_columns, word.data) ^ column
     prove damaged.check == word.check
-    prove code.matrix_check(damaged.data, tag) == code.matrix_check(word.data, tag) ^ column
   } else {
     // A check bit changes the ones that are found.
     spec row = bit - code.shape.data_bits
     prove code.stored_columns[code.shape.data_bits + row] == u16(1) << row
     prove damaged.data == word.data and damaged.check == word.check ^ column
     spec expected = code.matrix_check(word.data, tag)
-    prove code.matrix_syndrome(damaged, tag) == (word.check ^ column) ^ expected
     prove (word.check ^ column) ^ expected == (word.check ^ expected) ^ column by bits
   }
 }

@@ -67,8 +67,6 @@ proof fn a_block_favors_its_tag(code: Code, words: [Word], tag: Int, other: Int)
   } by {
     a_word_favors_its_tag(code, word, data, tag, other)
   }
-
-  sum_le(words, word => word_score(code, word, tag), word => word_score(code, word, other))
 }
 
 proof fn no_other_tag_owns(code: Code, words: [Word], tag: Int) {
@@ -151,8 +149,10 @@ proof fn a_scrub_keeps_contents(code: Code, words: [Word], before: [Word]) {
       }
     }
   } by {
-    // Any repair is made under the real tag, which reads the data that was written.
+    // Any repair is made under the real tag.
     no_other_tag_owns(code, before, tag)
+
+    // That tag reads the data that was written, so a repair puts the word back.
     a_held_word_is_read(code, word, data, tag)
     prove words[at] == word or words[at] == repair(code, word, tag)
   }

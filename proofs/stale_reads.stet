@@ -74,7 +74,6 @@ proof fn one_more_tag_column(code: Code, counts: [i128], seen: Int, totals: [i12
       and total + totals[at ^ Int(column)]
         == with_tags(code.tag_columns, counts, u16(at), 1 << (seen + 1))
   } by {
-    parity_tags.every_code_tells_faults_apart(code)
     prove column < 1 << code.shape.check_bits
     prove 0 <= at ^ Int(column) < totals.size and u16(at ^ Int(column)) == u16(at) ^ column
     tags_double(code.tag_columns, counts, u16(at), seen, 1 << seen)
@@ -155,12 +154,10 @@ proof fn one_more_tag(code: Code, flips: Int, counts: [i128], at: u16, start: u1
 
   // The tag's columns fit in the rows, so the syndrome that it moves to has a count.
   parity_tags.every_code_tells_faults_apart(code)
-  matrix.product_fits(code.tag_columns, u64(tags - 1), code.shape.check_bits)
   spec syndrome = at ^ (start ^ shift)
   prove (at ^ start) ^ shift == syndrome by bits
   xor_fits(start, shift, code.shape.check_bits)
   xor_fits(at, start ^ shift, code.shape.check_bits)
-  prove count_at(counts, syndrome) == ways(code.stored_columns, code.stored_bits(), flips, syndrome)
 }
 
 proof fn weighed_tags_recur(
