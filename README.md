@@ -56,7 +56,7 @@ A memory needs a code with a tag bit, at least one block, 1 to 512 words in a bl
 
 ### A wrong handle can get in
 - **Tags come round again.** After `code.tag_count()` frees of a block, an old handle is as good as the new one.
-- **One memory takes another's handles.** Every new memory's first handle is block 0 with tag 0, so it can load another memory's data and free its block.
+- **One memory takes another's handles.** Every new memory's first handle is block 0 with tag 0, so it can load another memory's data and free its block. A wrong block number gets in too, whenever the tags match.
 - **Two flips in a word can let a stale handle in.** Bits 7 and 59 make a word of tag 1 read clean with tag 0, which can then load wrong data from it and store to it.
 - **Three flips can make a stale tag the owner.** In a two-word block of tag 1, bits 7 and 59 of one word and bit 7 of the other do that. The real owner is then `stale`, and a scrub repairs the block for tag 0.
 - **Damage in a free block can bring back the handle that was just freed.** If those three flips hit the block while it's free, the next allocation gives out tag 0 again, and clears the evidence.
